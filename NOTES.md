@@ -1,0 +1,20 @@
+# Notes
+
+## Open questions about the spec
+SPEC.md is a short brief. Each of these has the answer that the program gives today.
+
+- **Who bears a credit that comes after the publisher was paid?** The publisher whose line it names, and the exchange gives back its fee. The share comes off that publisher's next statements. Until then it has been paid more than is collected for it, and nothing asks it to send money back.
+- **How is a part payment shared?** In proportion, over the invoice's undisputed lines. A buyer can't choose which lines it pays, except by disputing the others.
+- **What does a dispute hold?** Both new cash and cash that's collected but isn't on a statement yet. It doesn't take back what a statement has already released.
+- **What is the fee?** A rate for each publisher, charged on collected cash only, and rounded down on each line.
+- **Can cash leave again?** No. The spec gives a collected cent three places to go, so there are no refunds, and a payment that bounces or was mistyped can't be reversed.
+- **Is there more than one currency, or any tax?** No. Every amount is whole cents of one currency.
+
+## Rules that must always hold
+1. A publisher is paid only from money collected for its own lines, and never twice for the same cent.
+2. A dispute holds only the lines that it names.
+3. Every collected cent goes to a publisher, the fee or unapplied cash.
+4. Several part payments end in the same shares as one full payment.
+5. No payment or credit is counted twice, and no line collects more than the buyer owes on it.
+6. A publisher's statements are numbered 1, 2, 3 with no gaps, and a closed one never changes.
+7. A publisher sees only its own lines and statements, and changes nothing.
