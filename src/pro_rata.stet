@@ -96,3 +96,70 @@ pub fn pay(lines: [Line], cents: Cents) -> List<Line> {
 
   fill_to(lines, find_mark(lines, cents))
 }
+
+// Two part payments leave every line just as one payment of their sum does. That holds from any
+// state, so it does for any number of parts, and whether or not they pay the invoice off.
+pub proof fn parts_equal_whole(lines: [Line], first: Cents, second: Cents) {
+  require first + second <= max_cents
+  claim pay(pay(lines, first), second) == pay(lines, first + second)
+
+  // Both ways fill the lines to some mark. So one has at least as much on every line as the other,
+  // and since their totals are equal, so are they.
+  first_mark = find_mark(lines, first)
+  halfway = pay(lines, first)
+  second_mark = find_mark(halfway, second)
+  parts = pay(halfway, second)
+  whole_mark = find_mark(lines, first + second)
+  whole = pay(lines, first + second)
+  parts_mark = if is_at_most(first_mark, second_mark) { second_mark } else { first_mark }
+
+  prove every i in 0..lines.size {
+    parts[i].collected_cents == filled(lines[i], parts_mark.level_of(i))
+  } by {
+    filling_twice(lines[i], first_mark.level_of(i), second_mark.level_of(i))
+  }
+
+  room_shrinks(lines, halfway)
+  prove collected(parts) == collected(whole)
+  if is_at_most(parts_mark, whole_mark) {
+    prove every i in 0..lines.size { parts[i].collected_cents <= whole[i].collected_cents } by {
+      filling_twice(lines[i], parts_mark.level_of(i), whole_mark.level_of(i))
+    }
+
+    equal_totals_agree(parts, whole)
+  } else {
+    prove every i in 0..lines.size { whole[i].collected_cents <= parts[i].collected_cents } by {
+      filling_twice(lines[i], whole_mark.level_of(i), parts_mark.level_of(i))
+    }
+
+    equal_totals_agree(whole, parts)
+  }
+}
+
+spec fn is_at_most(a: Mark, b: Mark) -> Bool {
+  a.level < b.level or (a.level == b.level and a.ahead <= b.ahead)
+}
+
+proof fn filling_twice(line: Line, a: Level, b: Level) {
+  claim if a <= b { filled(line, a) <= filled(line, b) }
+  claim filled(Line { ..line, collected_cents: filled(line, a) }, b) == filled(line, max(a, b))
+}
+
+proof fn room_shrinks(before: [Line], after: [Line]) {
+  require before.size == after.size
+  require every i in 0..before.size {
+    after[i].collected_cents + after[i].collectible_cents()
+      == before[i].collected_cents + before[i].collectible_cents()
+  }
+
+  claim collected(after) + collectible(after) == collected(before) + collectible(before)
+}
+
+proof fn equal_totals_agree(less: [Line], more: [Line]) {
+  require less.size == more.size
+  require every i in 0..less.size { less[i].collected_cents <= more[i].collected_cents }
+  claim collected(less) <= collected(more)
+  claim if collected(less) == collected(more) {
+    every i in 0..less.size { less[i].collected_cents == more[i].collected_cents }
+  }
+}

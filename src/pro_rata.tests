@@ -23,3 +23,45 @@ test "a held line takes nothing, and catches up first afterward" {
   expect amounts_of(pay(lines, 50)) == [50, 60]
   expect amounts_of(pay(lines, 80)) == [70, 70]
 }
+
+data Sample { billed: u8, collected: u8, is_held: Bool }
+
+// The plain way to pay: each cent goes to the undisputed line for which it's the smallest fraction
+// of what's due, and to the earliest of those.
+fn pay_by_the_cent(lines: [Line], cents: Int) -> List<Line> {
+  var paid = copy lines
+  for _ in 0..cents {
+    var best: Int? = none
+    for i, line in paid {
+      if line.is_held or line.collected_cents == line.billed_cents { continue }
+      if best is some(at)
+          and (paid[at].collected_cents + 1) * line.billed_cents
+            <= (line.collected_cents + 1) * paid[at].billed_cents {
+        continue
+      }
+
+      best = i
+    }
+
+    if best is some(at) { paid[at].collected_cents += 1 }
+  }
+
+  paid
+}
+
+test "payments are shared as if they came a cent at a time" (
+  samples: List<Sample>,
+  parts: List<u8>,
+) {
+  lines = samples.map(sample => Line {
+    id: 0,
+    fee_bps: 0,
+    billed_cents: sample.billed,
+    collected_cents: min(sample.collected, sample.billed),
+    is_held: sample.is_held,
+  })
+
+  var paid = copy lines
+  for part in parts { paid = pay(paid, part) }
+  expect paid == pay_by_the_cent(lines, parts.sum(part => Int(part)))
+}
