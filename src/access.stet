@@ -1,13 +1,16 @@
 // Who is calling, and which rows they may reach. A statement can only take a table from one of
 // these functions, and each of them asks for a caller who has been let in.
 
+import error
 import json { Json }
 import keys
 import sql { Row }
 import server/auth
-import server/http { Staff }
+import server/db { Tx }
+import server/http { SignedIn, Staff }
 import server/row_ids { Id }
 import server/tables
+import server/verbs
 
 // ## Callers
 
@@ -19,13 +22,49 @@ pub Role is Row
 // Finance staff, or the admin.
 pub type Finance = Staff<Text>
 
-// The admin's token is a setting.
+pub type Admin = verbs.HasRole<Text, 2>
+expect Int(Role.admin) == 2
+
+// Someone who may read the records of the publisher in the path: its own people, and staff.
+pub check Reader { publisher_id: Id<Publishers> }
+
+data InPublisher { publisher_id: Id<Publishers> }
+
+// Another publisher gets 404, as if this one didn't exist.
+pub Reader is verbs.Caller<Text> {
+  checks = ["staff_or_own_publisher"]
+
+  fn admit(take by: SignedIn<Text>, given: InPublisher, edit tx: Tx) -> Reader {
+    is_allowed = if by.role >= Int(Role.finance) {
+      has_publisher(edit tx, given.publisher_id)
+    } else {
+      account_id = by.id.to_int() else panic("only the admin's id isn't an account's")
+      tx.one<Int>("""
+        select id from {Accounts.rows()}
+        where id = {account_id} and publisher_id = {given.publisher_id}
+        """)
+        is not none
+    }
+
+    if not is_allowed { fail error.not_found() }
+    Reader { publisher_id: given.publisher_id }
+  }
+}
+
+data TokenOwner is Row { id: Int, role: Role }
+
+// The admin's token is a setting. Every other is stored, as its hash.
 pub fn sign_in(request: http.SignInRequest, admin_token: keys.Key) -> auth.SignIn<Text> {
   proof = auth.verify_key("ADMIN_TOKEN", request.bearer(), admin_token) catch e {
     return auth.key_unavailable(e)
   }
 
-  auth.by_proof(proof, Int(Role.admin))
+  if proof is not none { return auth.by_proof(proof, Int(Role.admin)) }
+
+  auth.by_hash(request.bearer(), hash => {
+    owner = Accounts.whole().find_by_token<TokenOwner>("token_hash", hash) else return :unknown
+    :found("{owner.id}", Int(owner.role))
+  })
 }
 
 // ## Tables
@@ -40,4 +79,25 @@ pub Publishers is row_ids.Table {
   fn column() -> row_ids.Column { Publishers.whole().ids_in("id") }
 }
 
+pub type Accounts {}
+Accounts is tables.Shared { name = "account" }
+
+pub Accounts is row_ids.Table {
+  Key = Int
+  fn column() -> row_ids.Column { Accounts.whole().ids_in("id") }
+}
+
+// ## What staff reach
+
+pub fn accounts(_: Admin) -> Table<Accounts> { Accounts.rows() }
 pub fn publishers(_: Finance) -> Table<Publishers> { Publishers.rows() }
+
+pub fn has_publisher(edit tx: Tx, id: Id<Publishers>) -> Bool {
+  tx.one<Int>("select id from {Publishers.rows()} where id = {id}") is not none
+}
+
+// ## What a publisher reaches
+
+pub fn Reader.publisher(self) -> sql.Rows<Publishers> {
+  Publishers.rows().where("id = {@publisher_id}").read_only()
+}

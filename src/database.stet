@@ -19,5 +19,17 @@ pub Migrations is db.Schema {
           fee_bps bigint not null check (fee_bps between 0 and 10000))
         """,
     ),
+    db.step(
+      "create_account",
+      """
+        create table account (
+          id bigserial primary key,
+          name text not null,
+          role text not null check (role in ('finance', 'publisher')),
+          publisher_id bigint references publisher,
+          token_hash bytea unique,
+          check ((role = 'publisher') = (publisher_id is not null)))
+        """,
+    ),
   ]
 }

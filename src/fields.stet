@@ -1,4 +1,8 @@
 // Types that several routes read from a request.
+import server/owned
+
+// A list's `after` and `limit`, from the query string.
+pub type Paging = owned.Wanted<500>
 
 pub type Name = Text
   where 1 <= it.char_count() <= 200 and not it.is_blank(),

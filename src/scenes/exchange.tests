@@ -36,3 +36,18 @@ pub fn add_publisher(name: Str, fee_bps: Int = 2000) -> Int {
   body = json.object().put("name", name).put("fee_bps", fee_bps).finish()
   created(admin().post("/publishers", body))
 }
+
+fn add_account(name: Str, body: Str) -> TestClient {
+  id = created(admin().post("/accounts", body))
+  with_token(name, admin().post("/accounts/{id}/token", "").text_at("token"))
+}
+
+pub fn add_finance(name: Str) -> TestClient {
+  add_account(name, json.object().put("name", name).put("role", "finance").finish())
+}
+
+// Returns a new account of one of the publisher's people.
+pub fn sign_in_to(publisher: Int, name: Str) -> TestClient {
+  body = json.object().put("name", name).put("role", "publisher").put("publisher_id", publisher)
+  add_account(name, body.finish())
+}
