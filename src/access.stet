@@ -87,10 +87,45 @@ pub Accounts is row_ids.Table {
   fn column() -> row_ids.Column { Accounts.whole().ids_in("id") }
 }
 
+pub type Buyers {}
+Buyers is tables.Shared { name = "buyer" }
+
+pub Buyers is row_ids.Table {
+  Key = Int
+  fn column() -> row_ids.Column { Buyers.whole().ids_in("id") }
+}
+
+pub type Invoices {}
+
+Invoices is tables.Shared {
+  name = "invoice"
+  fixed = ["buyer_id"]
+}
+
+pub Invoices is row_ids.Table {
+  Key = Int
+  fn column() -> row_ids.Column { Invoices.whole().ids_in("id") }
+}
+
+pub type InvoiceLines {}
+
+InvoiceLines is tables.Shared {
+  name = "line"
+  fixed = ["invoice_id", "publisher_id", "fee_bps", "billed_cents"]
+}
+
+pub InvoiceLines is row_ids.Table {
+  Key = Int
+  fn column() -> row_ids.Column { InvoiceLines.whole().ids_in("id") }
+}
+
 // ## What staff reach
 
 pub fn accounts(_: Admin) -> Table<Accounts> { Accounts.rows() }
 pub fn publishers(_: Finance) -> Table<Publishers> { Publishers.rows() }
+pub fn buyers(_: Finance) -> Table<Buyers> { Buyers.rows() }
+pub fn invoices(_: Finance) -> Table<Invoices> { Invoices.rows() }
+pub fn lines(_: Finance) -> Table<InvoiceLines> { InvoiceLines.rows() }
 
 pub fn has_publisher(edit tx: Tx, id: Id<Publishers>) -> Bool {
   tx.one<Int>("select id from {Publishers.rows()} where id = {id}") is not none

@@ -1,4 +1,5 @@
-// Types that several routes read from a request.
+// Types and limits for what several routes read from a request.
+import server/http
 import server/owned
 
 // A list's `after` and `limit`, from the query string.
@@ -7,3 +8,9 @@ pub type Paging = owned.Wanted<500>
 pub type Name = Text
   where 1 <= it.char_count() <= 200 and not it.is_blank(),
     "must have 1 to 200 characters, and not be blank"
+
+// The most lines that an invoice may have.
+pub const max_lines = 10_000
+
+// For a route that may read or write every line of an invoice.
+pub const many_lines = http.Options { max_body: 20 << 20, cpu: 5s, time_limit: 2m }

@@ -10,12 +10,16 @@ import server/db { Db }
 import server/http
 import ./access { Role }
 import ./accounts
+import ./buyers
 import ./database
+import ./invoices
 import ./publishers
 
 fn add_routes(edit router: http.Router<Text>) {
   publishers.add_routes(edit router)
   accounts.add_routes(edit router)
+  buyers.add_routes(edit router)
+  invoices.add_routes(edit router)
   router.health("/healthz", () => true)
 }
 

@@ -51,3 +51,39 @@ pub fn sign_in_to(publisher: Int, name: Str) -> TestClient {
   body = json.object().put("name", name).put("role", "publisher").put("publisher_id", publisher)
   add_account(name, body.finish())
 }
+
+pub fn add_buyer(name: Str) -> Int {
+  created(admin().post("/buyers", json.object().put("name", name).finish()))
+}
+
+// A line's publisher, campaign and cents.
+pub type Delivery = (Int, Str, Int)
+
+pub fn send_invoice(buyer: Int, number: Str, lines: [Delivery]) -> Reply {
+  items = lines.map(((publisher, campaign, cents)) => {
+    json.object()
+      .put("publisher_id", publisher)
+      .put("campaign", campaign)
+      .put("site", "site{publisher}.example")
+      .put("impressions", 1000)
+      .put("billed_cents", cents)
+      .finish()
+  })
+
+  admin().post(
+    "/invoices",
+    """
+      \{"buyer_id":{buyer},"number":"{number}","due_on":"2027-03-31","lines":[{items.join(",")}]}
+      """,
+  )
+}
+
+pub fn add_invoice(buyer: Int, number: Str, lines: [Delivery]) -> Int {
+  created(send_invoice(buyer, number, lines))
+}
+
+// Returns one field of each item of a list.
+pub fn column(path: Str, field: Str) -> List<Int> {
+  page = admin().get(path)
+  List.filled_by(page.int_at("items.size"), i => page.int_at("items.{i}.{field}"))
+}
