@@ -119,6 +119,21 @@ pub InvoiceLines is row_ids.Table {
   fn column() -> row_ids.Column { InvoiceLines.whole().ids_in("id") }
 }
 
+pub type Payments {}
+
+Payments is tables.Shared {
+  name = "payment"
+  fixed = ["buyer_id", "cents"]
+}
+
+pub Payments is row_ids.Table {
+  Key = Int
+  fn column() -> row_ids.Column { Payments.whole().ids_in("id") }
+}
+
+pub type Entries {}
+Entries is tables.Shared { name = "entry" }
+
 // ## What staff reach
 
 pub fn accounts(_: Admin) -> Table<Accounts> { Accounts.rows() }
@@ -126,6 +141,8 @@ pub fn publishers(_: Finance) -> Table<Publishers> { Publishers.rows() }
 pub fn buyers(_: Finance) -> Table<Buyers> { Buyers.rows() }
 pub fn invoices(_: Finance) -> Table<Invoices> { Invoices.rows() }
 pub fn lines(_: Finance) -> Table<InvoiceLines> { InvoiceLines.rows() }
+pub fn payments(_: Finance) -> Table<Payments> { Payments.rows() }
+pub fn entries(_: Finance) -> Table<Entries> { Entries.rows() }
 
 pub fn has_publisher(edit tx: Tx, id: Id<Publishers>) -> Bool {
   tx.one<Int>("select id from {Publishers.rows()} where id = {id}") is not none

@@ -1,5 +1,6 @@
 // The tables, and the rules that Postgres checks before each commit, whichever route wrote.
 import server/db
+import server/db_rules
 import server/idempotency_sql
 
 pub type Migrations {}
@@ -56,10 +57,68 @@ pub Migrations is db.Schema {
           collected_cents bigint not null default 0 check (collected_cents >= 0),
           is_held boolean not null default false,
           unpaid_cents bigint not null check (unpaid_cents >= 0)
-            generated always as (billed_cents - credited_cents - collected_cents) stored);
+            generated always as (billed_cents - credited_cents - collected_cents) stored,
+          share_cents bigint not null
+            generated always as (collected_cents - collected_cents * fee_bps / 10000) stored);
         create index on line (invoice_id, id);
         create index on line (publisher_id, id)
         """,
     ),
+    db.step(
+      "create_payment",
+      """
+        create table payment (
+          id bigserial primary key,
+          buyer_id bigint not null references buyer,
+          invoice_id bigint references invoice,
+          reference text not null,
+          received_on date not null,
+          cents bigint not null check (cents > 0),
+          unapplied_cents bigint not null check (unapplied_cents between 0 and cents),
+          unique (buyer_id, reference));
+        create index on payment (invoice_id);
+
+        create table entry (
+          id bigserial primary key,
+          line_id bigint not null references line,
+          payment_id bigint not null references payment,
+          collected_cents bigint not null check (collected_cents <> 0),
+          fee_cents bigint not null,
+          share_cents bigint not null,
+          line_total_cents bigint not null,
+          posted_at timestamptz not null default now(),
+          check (collected_cents = fee_cents + share_cents));
+        create index on entry (line_id, id);
+        create index on entry (payment_id, id)
+        """,
+    ),
+    db_rules.always(
+      "payment_adds_up",
+      "payment",
+      """
+        cents - unapplied_cents
+          = (select coalesce(sum(fee_cents + share_cents), 0) from entry where payment_id = payment.id)
+        """,
+    ),
+    db_rules.always(
+      "line_adds_up",
+      "line",
+      """
+        (collected_cents, share_cents) = (
+          select coalesce(sum(collected_cents), 0), coalesce(sum(share_cents), 0)
+          from entry where line_id = line.id)
+        """,
+    ),
+    db_rules.on_insert(
+      "cash_stays_with_its_buyer",
+      "entry",
+      """
+        (select buyer_id from payment where payment.id = new.payment_id) = (
+          select invoice.buyer_id from line join invoice on invoice.id = line.invoice_id
+          where line.id = new.line_id)
+        """,
+    ),
+    db_rules.on_update("entry_never_changes", "entry", "false"),
+    db_rules.on_delete("entry_is_kept", "entry", "false"),
   ]
 }

@@ -13,6 +13,8 @@ import ./accounts
 import ./buyers
 import ./database
 import ./invoices
+import ./ledger
+import ./payments
 import ./publishers
 
 fn add_routes(edit router: http.Router<Text>) {
@@ -20,6 +22,8 @@ fn add_routes(edit router: http.Router<Text>) {
   accounts.add_routes(edit router)
   buyers.add_routes(edit router)
   invoices.add_routes(edit router)
+  ledger.add_routes(edit router)
+  payments.add_routes(edit router)
   router.health("/healthz", () => true)
 }
 

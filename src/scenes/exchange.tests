@@ -87,3 +87,32 @@ pub fn column(path: Str, field: Str) -> List<Int> {
   page = admin().get(path)
   List.filled_by(page.int_at("items.size"), i => page.int_at("items.{i}.{field}"))
 }
+
+pub fn collected(invoice: Int) -> List<Int> {
+  column("/invoices/{invoice}/lines", "collected_cents")
+}
+
+pub data SmallExchange { buyer: Int, news: Int, blog: Int, invoice: Int }
+
+// One invoice for 1000 cents, whose lines have the ids 1 to 3.
+pub fn small_exchange() -> SmallExchange {
+  buyer = add_buyer("Acme")
+  news = add_publisher("Daily News", fee_bps: 2000)
+  blog = add_publisher("Food Blog", fee_bps: 1000)
+  lines = [(news, "spring", 600), (blog, "spring", 300), (news, "summer", 100)]
+  SmallExchange { buyer, news, blog, invoice: add_invoice(buyer, "INV-1", lines) }
+}
+
+pub fn send_payment(buyer: Int, invoice: Int?, reference: Str, cents: Int) -> Reply {
+  body = json.object()
+    .put("buyer_id", buyer)
+    .put("invoice_id", invoice)
+    .put("reference", reference)
+    .put("received_on", "2027-03-01")
+    .put("cents", cents)
+  admin().post("/payments", body.finish())
+}
+
+pub fn pay(ads: SmallExchange, reference: Str, cents: Int) -> Reply {
+  send_payment(ads.buyer, ads.invoice, reference, cents)
+}

@@ -1,0 +1,79 @@
+// Money that has come from a buyer. What no line takes stays with its payment, as unapplied cash.
+import error
+import json { Json }
+import sql { Row }
+import time { Date }
+import server/db { Page, Tx }
+import server/http { Created }
+import server/row_ids { Id }
+import server/verbs { Verbs }
+import ./access { Buyers, Finance, Invoices, Payments }
+import ./buyers
+import ./entries { Cash }
+import ./fields { Name, Paging }
+import ./invoices
+import ./ledger
+import ./money { Cents, PositiveCents }
+
+pub fn add_routes(edit router: http.Router<Text>) {
+  router.with(fields.many_lines, group => { group.change("POST /payments", add_payment) })
+  router.read("GET /payments", list_payments)
+  router.query("GET /payments/:id", show_payment)
+}
+
+data Payment is Json, Row {
+  id: Id<Payments>,
+  buyer_id: Id<Buyers>,
+  invoice_id: Int?,
+  reference: Text,
+  received_on: Date,
+  cents: Int,
+  unapplied_cents: Cents,
+}
+
+data NewPayment is Json {
+  buyer_id: Id<Buyers>,
+  invoice_id: Id<Invoices>?,
+  reference: Name,
+  received_on: Date,
+  cents: PositiveCents,
+}
+
+fn add_payment(staff: Finance, edit tx: Tx, new: NewPayment) -> Created<Payment> {
+  buyers.check_exists(staff, edit tx, new.buyer_id)
+  if new.invoice_id is some(invoice_id) { check_invoice(staff, edit tx, invoice_id, new.buyer_id) }
+
+  id = tx.execute_one<Id<Payments>>("""
+    insert into {access.payments(staff)}
+      (buyer_id, invoice_id, reference, received_on, cents, unapplied_cents)
+    values
+      ({new.buyer_id}, {new.invoice_id}, {new.reference}, {new.received_on}, {new.cents}, {new.cents})
+    on conflict (buyer_id, reference) do nothing returning id
+    """)
+    else fail error.conflict("That payment is already recorded.", code: "reference_taken")
+
+  if new.invoice_id is some(invoice_id) {
+    _ = ledger.apply(staff, edit tx, invoice_id, [Cash { payment_id: id.value, cents: new.cents }])
+  }
+
+  Created(show_payment(staff, edit tx, id))
+}
+
+fn check_invoice(staff: Finance, edit tx: Tx, invoice_id: Id<Invoices>, buyer_id: Id<Buyers>) {
+  if invoices.buyer_of(staff, edit tx, invoice_id) != some(buyer_id) {
+    fail error.new(422, "The buyer has no such invoice.", code: "unknown_invoice")
+  }
+}
+
+data PaymentFilter is http.Query { buyer_id: Int? = none, has_unapplied: Bool? = none }
+
+fn list_payments(staff: Finance, filter: PaymentFilter, paging: Paging) -> Page<Payment> {
+  var rows = access.payments(staff)
+  if filter.buyer_id is some(id) { rows = rows.where("buyer_id = {id}") }
+  if filter.has_unapplied is some(wanted) { rows = rows.where("(unapplied_cents > 0) = {wanted}") }
+  db.page<Payment>(rows, "id", paging.page())
+}
+
+fn show_payment(staff: Finance, edit tx: Tx, id: Id<Payments>) -> Payment {
+  error.found(tx.find<Payment>(access.payments(staff), id))
+}
