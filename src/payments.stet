@@ -16,7 +16,13 @@ import ./ledger
 import ./money { Cents, PositiveCents }
 
 pub fn add_routes(edit router: http.Router<Text>) {
-  router.with(fields.many_lines, group => { group.change("POST /payments", add_payment) })
+  router.with(fields.many_lines, group => {
+    group.change("POST /payments", add_payment)
+
+    // An application has no reference, so only a key can tell a retry from a second one.
+    group.change("POST /payments/:id/applications", apply_payment, key: :required)
+  })
+
   router.read("GET /payments", list_payments)
   router.query("GET /payments/:id", show_payment)
 }
@@ -57,6 +63,38 @@ fn add_payment(staff: Finance, edit tx: Tx, new: NewPayment) -> Created<Payment>
   }
 
   Created(show_payment(staff, edit tx, id))
+}
+
+data NewApplication is Json { invoice_id: Id<Invoices>, cents: PositiveCents? }
+data Application is Json { applied_cents: Int, unapplied_cents: Int }
+
+// Offers an invoice some of a payment's unapplied cash, or by default all of it.
+fn apply_payment(
+  staff: Finance,
+  edit tx: Tx,
+  id: Id<Payments>,
+  new: NewApplication,
+) -> Created<Application> {
+  payment = show_payment(staff, edit tx, id)
+  check_invoice(staff, edit tx, new.invoice_id, payment.buyer_id)
+  cents: Cents = new.cents else payment.unapplied_cents
+  if cents == 0 or cents > payment.unapplied_cents {
+    fail error.conflict(
+      "Only {payment.unapplied_cents} cents are unapplied.",
+      code: "not_enough_cash",
+    )
+  }
+
+  applied_cents =
+    ledger.apply(staff, edit tx, new.invoice_id, [Cash { payment_id: id.value, cents }])
+  if applied_cents == 0 {
+    fail error.conflict(
+      "Each of the invoice's lines is paid or disputed.",
+      code: "nothing_to_collect",
+    )
+  }
+
+  Created(Application { applied_cents, unapplied_cents: payment.unapplied_cents - applied_cents })
 }
 
 fn check_invoice(staff: Finance, edit tx: Tx, invoice_id: Id<Invoices>, buyer_id: Id<Buyers>) {

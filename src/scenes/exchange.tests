@@ -116,3 +116,8 @@ pub fn send_payment(buyer: Int, invoice: Int?, reference: Str, cents: Int) -> Re
 pub fn pay(ads: SmallExchange, reference: Str, cents: Int) -> Reply {
   send_payment(ads.buyer, ads.invoice, reference, cents)
 }
+
+pub fn apply_cash(payment: Int, invoice: Int, key: Str, cents: Int? = none) -> Reply {
+  body = json.object().put("invoice_id", invoice).put("cents", cents).finish()
+  admin().with_header("idempotency-key", key).post("/payments/{payment}/applications", body)
+}

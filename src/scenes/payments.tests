@@ -2,8 +2,8 @@ import keys
 import tasks
 import server/scenarios
 import ./exchange {
-  add_buyer, add_invoice, admin, collected, column, created, pay, refusal, small_exchange,
-  with_server,
+  add_buyer, add_invoice, admin, apply_cash, collected, column, created, pay, refusal,
+  small_exchange, with_server,
 }
 
 with scenarios, Keys, keys.KeyChecks = exchange.test_keys()
@@ -61,5 +61,45 @@ test "payments that arrive together collect no more than is owed" {
     expect statuses.sorted() == [201, 201, 201, 409]
     expect collected(ads.invoice) == [600, 300, 100]
     expect column("/payments", "unapplied_cents").sum() == 200
+  })
+}
+
+test "one payment can be applied to several of its buyer's invoices" {
+  with_server(() => {
+    ads = small_exchange()
+    second = add_invoice(ads.buyer, "INV-2", [(ads.blog, "fall", 200)])
+    foreign = add_invoice(add_buyer("Bolt"), "INV-3", [(ads.blog, "fall", 200)])
+    wire = created(exchange.send_payment(ads.buyer, none, "wire 1", 800))
+    expect collected(ads.invoice) == [0, 0, 0]
+
+    expect apply_cash(wire, ads.invoice, "a", 500).int_at("unapplied_cents") == 300
+    expect refusal(apply_cash(wire, second, "b", 301)) == "409 not_enough_cash"
+    expect refusal(apply_cash(wire, foreign, "c")) == "422 unknown_invoice"
+    expect apply_cash(wire, second, "d").int_at("applied_cents") == 200
+    expect refusal(apply_cash(wire, second, "e")) == "409 nothing_to_collect"
+    expect apply_cash(wire, ads.invoice, "f").int_at("unapplied_cents") == 0
+    expect refusal(apply_cash(wire, ads.invoice, "g")) == "409 not_enough_cash"
+    expect collected(ads.invoice) == [360, 180, 60] and collected(second) == [200]
+  })
+}
+
+test "cash that's applied to two invoices at once is only spent once" {
+  with_server(() => {
+    ads = small_exchange()
+    targets = [ads.invoice, add_invoice(ads.buyer, "INV-2", [(ads.blog, "fall", 900)])]
+    wire = created(exchange.send_payment(ads.buyer, none, "wire 1", 800))
+    statuses = tasks.map_index(2, i => apply_cash(wire, targets[i], "key {i}").status())
+    expect statuses.sorted() == [201, 409]
+    expect column("/invoices", "collected_cents").sum() == 800
+  })
+}
+
+test "a retry doesn't apply cash twice, even if a reply is lost" {
+  with_server(() => {
+    ads = small_exchange()
+    wire = created(exchange.send_payment(ads.buyer, none, "wire 1", 800))
+    _ = simulate(only: [:lost_reply], () => apply_cash(wire, ads.invoice, "a", 100))
+    expect apply_cash(wire, ads.invoice, "a", 100).int_at("unapplied_cents") == 700
+    expect collected(ads.invoice) == [60, 30, 10]
   })
 }
