@@ -134,6 +134,21 @@ pub Payments is row_ids.Table {
 pub type Entries {}
 Entries is tables.Shared { name = "entry" }
 
+pub type Disputes {}
+
+Disputes is tables.Shared {
+  name = "dispute"
+  fixed = ["invoice_id"]
+}
+
+pub Disputes is row_ids.Table {
+  Key = Int
+  fn column() -> row_ids.Column { Disputes.whole().ids_in("id") }
+}
+
+pub type DisputeLines {}
+DisputeLines is tables.Shared { name = "dispute_line" }
+
 // ## What staff reach
 
 pub fn accounts(_: Admin) -> Table<Accounts> { Accounts.rows() }
@@ -143,6 +158,8 @@ pub fn invoices(_: Finance) -> Table<Invoices> { Invoices.rows() }
 pub fn lines(_: Finance) -> Table<InvoiceLines> { InvoiceLines.rows() }
 pub fn payments(_: Finance) -> Table<Payments> { Payments.rows() }
 pub fn entries(_: Finance) -> Table<Entries> { Entries.rows() }
+pub fn disputes(_: Finance) -> Table<Disputes> { Disputes.rows() }
+pub fn dispute_lines(_: Finance) -> Table<DisputeLines> { DisputeLines.rows() }
 
 pub fn has_publisher(edit tx: Tx, id: Id<Publishers>) -> Bool {
   tx.one<Int>("select id from {Publishers.rows()} where id = {id}") is not none

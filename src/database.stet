@@ -120,5 +120,38 @@ pub Migrations is db.Schema {
     ),
     db_rules.on_update("entry_never_changes", "entry", "false"),
     db_rules.on_delete("entry_is_kept", "entry", "false"),
+    db.step(
+      "create_dispute",
+      """
+        create table dispute (
+          id bigserial primary key,
+          invoice_id bigint not null references invoice,
+          reference text not null,
+          reason text not null,
+          opened_at timestamptz not null default now(),
+          resolved_at timestamptz,
+          unique (invoice_id, reference));
+
+        create table dispute_line (
+          dispute_id bigint not null references dispute,
+          line_id bigint not null references line,
+          primary key (dispute_id, line_id));
+        create index on dispute_line (line_id)
+        """,
+    ),
+    db_rules.always(
+      "only_disputed_lines_are_held",
+      "line",
+      """
+        is_held = exists (
+          select 1 from dispute_line join dispute on dispute.id = dispute_line.dispute_id
+          where dispute_line.line_id = line.id and dispute.resolved_at is null)
+        """,
+    ),
+    db_rules.on_update(
+      "held_line_takes_no_cash",
+      "line",
+      "not old.is_held or new.collected_cents <= old.collected_cents",
+    ),
   ]
 }

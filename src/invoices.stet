@@ -105,6 +105,14 @@ pub fn buyer_of(staff: Finance, edit tx: Tx, id: Id<Invoices>) -> Id<Buyers>? {
   tx.one<Id<Buyers>>("select buyer_id from {access.invoices(staff)} where id = {id}")
 }
 
+pub fn unknown_line() -> error.Error {
+  error.new(422, "The invoice has no such line.", code: "unknown_line")
+}
+
+pub fn unknown_campaign() -> error.Error {
+  error.new(422, "The invoice has no such campaign.", code: "unknown_campaign")
+}
+
 data InvoiceLine is Json, Row {
   id: Id<InvoiceLines>,
   publisher_id: Int,

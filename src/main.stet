@@ -12,6 +12,7 @@ import ./access { Role }
 import ./accounts
 import ./buyers
 import ./database
+import ./disputes
 import ./invoices
 import ./ledger
 import ./payments
@@ -24,6 +25,7 @@ fn add_routes(edit router: http.Router<Text>) {
   invoices.add_routes(edit router)
   ledger.add_routes(edit router)
   payments.add_routes(edit router)
+  disputes.add_routes(edit router)
   router.health("/healthz", () => true)
 }
 

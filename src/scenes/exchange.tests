@@ -121,3 +121,19 @@ pub fn apply_cash(payment: Int, invoice: Int, key: Str, cents: Int? = none) -> R
   body = json.object().put("invoice_id", invoice).put("cents", cents).finish()
   admin().with_header("idempotency-key", key).post("/payments/{payment}/applications", body)
 }
+
+pub fn dispute(
+  invoice: Int,
+  reference: Str,
+  campaigns: List<Text> = [],
+  line_ids: List<Int> = [],
+) -> Reply {
+  body = json.object()
+    .put("reference", reference)
+    .put("reason", "Wrong region")
+    .put("campaigns", campaigns)
+    .put("line_ids", line_ids)
+  admin().post("/invoices/{invoice}/disputes", body.finish())
+}
+
+pub fn resolve(dispute_id: Int) -> Reply { admin().post("/disputes/{dispute_id}/resolve", "") }

@@ -1,0 +1,133 @@
+// A buyer's disputes. A line is held for as long as any open dispute names it.
+import error
+import json { Json }
+import sql { Row }
+import server/db { Page, Tx }
+import server/http { Created }
+import server/row_ids { Id }
+import server/verbs { Verbs }
+import ./access { Disputes, Finance, Invoices }
+import ./entries { Cash }
+import ./fields { Name, Paging, Reason, max_lines }
+import ./invoices
+import ./ledger
+
+pub fn add_routes(edit router: http.Router<Text>) {
+  router.with(fields.many_lines, group => {
+    group.change("POST /invoices/:invoice_id/disputes", open_dispute)
+    group.change("POST /disputes/:id/resolve", resolve)
+  })
+
+  router.read("GET /disputes", list_disputes)
+  router.query("GET /disputes/:id", show_dispute)
+}
+
+data Dispute is Json, Row {
+  id: Id<Disputes>,
+  invoice_id: Id<Invoices>,
+  reference: Text,
+  reason: Text,
+  opened_at: Moment,
+  resolved_at: Moment?,
+  line_ids: List<Int>,
+}
+
+fn with_lines(staff: Finance) -> sql.Rows<Dispute> {
+  """
+    select dispute.*, array(
+      select line_id from {access.dispute_lines(staff)} where dispute_id = dispute.id
+      order by line_id) as line_ids
+    from {access.disputes(staff)}
+    """
+}
+
+type Campaigns = List<Name> where it.size <= max_lines
+type LineIds = List<Int> where it.size <= max_lines
+
+// It names every line of `campaigns`, and each of `line_ids`.
+data NewDispute is Json {
+  reference: Name,
+  reason: Reason,
+  campaigns: Campaigns = [],
+  line_ids: LineIds = [],
+}
+
+data NamedLine is Row { id: Int, campaign: Text }
+data DisputeLine is Row { dispute_id: Id<Disputes>, line_id: Int }
+
+fn open_dispute(
+  staff: Finance,
+  edit tx: Tx,
+  invoice_id: Id<Invoices>,
+  new: NewDispute,
+) -> Created<Dispute> {
+  _ = error.found(invoices.buyer_of(staff, edit tx, invoice_id))
+  if new.campaigns.is_empty() and new.line_ids.is_empty() {
+    fail error.bad_request("A dispute has to name campaigns or line_ids.")
+  }
+
+  named = tx.all<NamedLine>("""
+    select id, campaign from {access.lines(staff)}
+    where invoice_id = {invoice_id} and (campaign = any({new.campaigns}) or id = any({new.line_ids}))
+    """)
+  found_campaigns = Set.of(named.map(line => line.campaign))
+  found_ids = Set.of(named.map(line => line.id))
+  if not new.campaigns.all(name => found_campaigns.has(name)) { fail invoices.unknown_campaign() }
+  if not new.line_ids.all(id => found_ids.has(id)) { fail invoices.unknown_line() }
+
+  id = tx.execute_one<Id<Disputes>>("""
+    insert into {access.disputes(staff)} (invoice_id, reference, reason)
+    values ({invoice_id}, {new.reference}, {new.reason})
+    on conflict (invoice_id, reference) do nothing returning id
+    """)
+    else fail error.conflict("That dispute is already recorded.", code: "reference_taken")
+
+  held = named.map(line => DisputeLine { dispute_id: id, line_id: line.id })
+  _ = tx.insert_all(access.dispute_lines(staff), held)
+  update_holds(staff, edit tx, id)
+  Created(show_dispute(staff, edit tx, id))
+}
+
+// Lifts the hold, and offers the lines any cash that was sent for the invoice in the meantime. If
+// the buyer was right, staff issue a credit first.
+fn resolve(staff: Finance, edit tx: Tx, id: Id<Disputes>) -> Dispute {
+  dispute = show_dispute(staff, edit tx, id)
+  if dispute.resolved_at is not none {
+    fail error.conflict("That dispute is already resolved.", code: "already_resolved")
+  }
+
+  tx.must_change("update {access.disputes(staff)} set resolved_at = now() where id = {id}")
+  update_holds(staff, edit tx, id)
+
+  waiting = tx.all<Cash>("""
+    select id as payment_id, unapplied_cents as cents from {access.payments(staff)}
+    where invoice_id = {dispute.invoice_id} and unapplied_cents > 0 order by id
+    """)
+  _ = ledger.apply(staff, edit tx, dispute.invoice_id, waiting)
+  show_dispute(staff, edit tx, id)
+}
+
+// Works out again whether each of a dispute's lines is held, since another may name it too.
+fn update_holds(staff: Finance, edit tx: Tx, id: Id<Disputes>) {
+  named = access.dispute_lines(staff)
+  tx.execute("""
+    update {access.lines(staff)}
+    set is_held = exists (
+      select 1 from {named} join {access.disputes(staff)} on dispute.id = dispute_line.dispute_id
+      where dispute_line.line_id = line.id and dispute.resolved_at is null)
+    where id in (select dispute_line.line_id from {named} where dispute_line.dispute_id = {id})
+    """)
+}
+
+data DisputeFilter is http.Query { invoice_id: Int? = none, is_open: Bool? = none }
+
+fn list_disputes(staff: Finance, filter: DisputeFilter, paging: Paging) -> Page<Dispute> {
+  var rows = with_lines(staff)
+  if filter.invoice_id is some(id) { rows = rows.where("invoice_id = {id}") }
+  if filter.is_open is some(wanted) { rows = rows.where("(resolved_at is null) = {wanted}") }
+  db.page<Dispute>(rows, "id", paging.page())
+}
+
+fn show_dispute(staff: Finance, edit tx: Tx, id: Id<Disputes>) -> Dispute {
+  error.found(tx.find<Dispute>(with_lines(staff), id))
+}
