@@ -47,3 +47,45 @@ fn entry_for(line: Line, payment_id: Int, new_total: Cents) -> Entry {
   split = money.split(line.collected_cents, new_total, line.fee_bps)
   Entry { line_id: line.id, payment_id, split, line_total_cents: new_total }
 }
+
+// Lowers what's due on a line, and returns the entries that give back whatever it has collected
+// beyond that. `history` is all of the line's entries, oldest first. The newest cash goes back
+// first, so each payment gets back the very fee and share that it brought.
+pub fn credit(edit line: Line, cents: Cents, history: [Entry]) -> List<Entry> {
+  require cents <= line.due_cents()
+  claim line == Line {
+    ..old line,
+    credited_cents: old line.credited_cents + cents,
+    collected_cents: min(old line.collected_cents, (old line).due_cents() - cents),
+  }
+
+  claim distributed(result) == line.collected_cents - old line.collected_cents
+  claim every entry in result {
+    entry.line_id == line.id and entry.split.share_cents <= 0 and entry.split.fee_cents <= 0
+  }
+
+  kept = min(line.collected_cents, line.due_cents() - cents)
+  var entries = List<Entry>()
+  for earlier in reverse history {
+    // An entry that was itself a reversal, or has been reversed, began at or above today's total.
+    began_at = max(earlier.line_total_cents - earlier.split.collected_cents, kept)
+    if began_at < line.collected_cents {
+      entries.push(entry_for(line, earlier.payment_id, began_at))
+      line.collected_cents = began_at
+    }
+  }
+
+  if line.collected_cents != kept { panic("a line's history accounts for all of its cash") }
+  line.credited_cents += cents
+  entries
+}
+
+// Returns how much cash some reversals give back to each payment, oldest payment first.
+pub fn freed_by(reversals: [Entry]) -> List<Cash> {
+  var freed = Map<Int, Int>()
+  for entry in reversals {
+    freed.get_or_insert(entry.payment_id, 0) -= entry.split.collected_cents
+  }
+
+  freed.map((payment_id, cents) => Cash { payment_id, cents }).sorted_by(cash => cash.payment_id)
+}

@@ -1,0 +1,43 @@
+fn moved(entries: [Entry]) -> List<(Int, Int)> {
+  entries.map(entry => (entry.payment_id, entry.split.collected_cents))
+}
+
+test "a credit cancels what's unpaid, and then gives back the newest cash" {
+  var lines: List<Line> = [Line { id: 1, fee_bps: 1500, billed_cents: 100 }]
+  var history = apply(edit lines, Cash { payment_id: 7, cents: 50 })
+  history.append(apply(edit lines, Cash { payment_id: 8, cents: 30 }))
+  expect credit(edit lines[0], 20, history).is_empty()
+
+  reversals = credit(edit lines[0], 40, history)
+  expect moved(reversals) == [(8, -30), (7, -10)]
+  expect freed_by(reversals)
+    == [Cash { payment_id: 7, cents: 10 }, Cash { payment_id: 8, cents: 30 }]
+
+  history.extend(reversals)
+  expect moved(credit(edit lines[0], 40, history)) == [(7, -40)]
+}
+
+type Payer = Int where 1 <= it <= 3
+type Step = pay(Payer, u8) | credit(u8)
+
+test "crediting a line in full undoes each payment's fee and share" (steps: List<Step>) {
+  var lines: List<Line> = [Line { id: 1, fee_bps: 3333, billed_cents: 600 }]
+  var history = List<Entry>()
+  for step in steps {
+    history.append(match step {
+      :pay(payment_id, cents) => apply(edit lines, Cash { payment_id, cents })
+      :credit(cents) => {
+        allowed = min(Int(cents), lines[0].due_cents())
+        credit(edit lines[0], allowed, history)
+      }
+    })
+  }
+
+  rest = lines[0].due_cents()
+  history.append(credit(edit lines[0], rest, history))
+  for payer in 1..=3 {
+    own = history.filter(entry => entry.payment_id == payer)
+    expect own.sum(entry => entry.split.fee_cents) == 0
+    expect own.sum(entry => entry.split.share_cents) == 0
+  }
+}
