@@ -149,6 +149,17 @@ pub Disputes is row_ids.Table {
 pub type DisputeLines {}
 DisputeLines is tables.Shared { name = "dispute_line" }
 
+pub type Credits {}
+Credits is tables.Shared { name = "credit" }
+
+pub Credits is row_ids.Table {
+  Key = Int
+  fn column() -> row_ids.Column { Credits.whole().ids_in("id") }
+}
+
+pub type CreditLines {}
+CreditLines is tables.Shared { name = "credit_line" }
+
 // ## What staff reach
 
 pub fn accounts(_: Admin) -> Table<Accounts> { Accounts.rows() }
@@ -160,6 +171,8 @@ pub fn payments(_: Finance) -> Table<Payments> { Payments.rows() }
 pub fn entries(_: Finance) -> Table<Entries> { Entries.rows() }
 pub fn disputes(_: Finance) -> Table<Disputes> { Disputes.rows() }
 pub fn dispute_lines(_: Finance) -> Table<DisputeLines> { DisputeLines.rows() }
+pub fn credits(_: Finance) -> Table<Credits> { Credits.rows() }
+pub fn credit_lines(_: Finance) -> Table<CreditLines> { CreditLines.rows() }
 
 pub fn has_publisher(edit tx: Tx, id: Id<Publishers>) -> Bool {
   tx.one<Int>("select id from {Publishers.rows()} where id = {id}") is not none

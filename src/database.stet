@@ -153,5 +153,37 @@ pub Migrations is db.Schema {
       "line",
       "not old.is_held or new.collected_cents <= old.collected_cents",
     ),
+    db.step(
+      "create_credit",
+      """
+        create table credit (
+          id bigserial primary key,
+          invoice_id bigint not null references invoice,
+          reference text not null,
+          reason text not null,
+          cents bigint not null check (cents > 0),
+          issued_at timestamptz not null default now(),
+          unique (invoice_id, reference));
+
+        create table credit_line (
+          credit_id bigint not null references credit,
+          line_id bigint not null references line,
+          cents bigint not null check (cents > 0),
+          primary key (credit_id, line_id));
+        create index on credit_line (line_id);
+
+        alter table entry
+          add credit_id bigint references credit,
+          add check (collected_cents > 0 or credit_id is not null);
+        create index on entry (credit_id, id) where credit_id is not null
+        """,
+    ),
+    db_rules.always(
+      "credits_add_up",
+      "line",
+      """
+        credited_cents = (select coalesce(sum(cents), 0) from credit_line where line_id = line.id)
+        """,
+    ),
   ]
 }

@@ -5,33 +5,77 @@ import server/db { Page, Tx }
 import server/http
 import server/row_ids { Id }
 import server/verbs { Verbs }
-import ./access { Finance, Invoices }
+import ./access { Credits, Finance, Invoices }
 import ./entries { Cash, Entry }
 import ./fields { Paging }
 import ./lines { Line }
+import ./money { PositiveCents }
 
 pub fn add_routes(edit router: http.Router<Text>) { router.read("GET /entries", list_entries) }
 
-// Pays an invoice's lines from each of `offers` in turn, and returns how much they took.
-pub fn apply(staff: Finance, edit tx: Tx, invoice_id: Id<Invoices>, offers: [Cash]) -> Int {
+// Pays an invoice's lines from each of `offers` in turn, and returns how much they took. If it was
+// a credit that freed the cash, the entries name that.
+pub fn apply(
+  staff: Finance,
+  edit tx: Tx,
+  invoice_id: Id<Invoices>,
+  offers: [Cash],
+  credit_id: Id<Credits>? = none,
+) -> Int {
   var invoice_lines = lines_of(staff, edit tx, invoice_id), new = List<Entry>()
   for cash in offers { new.append(entries.apply(edit invoice_lines, cash)) }
-  post(staff, edit tx, new)
+  post(staff, edit tx, new, credit_id)
   new.sum(entry => entry.split.collected_cents)
 }
 
+// Carries out a credit whose lines have been saved, and whose `amounts` are by line id. The cash
+// that it frees was sent for this invoice, so the invoice's other lines are offered it first.
+pub fn credit(
+  staff: Finance,
+  edit tx: Tx,
+  invoice_id: Id<Invoices>,
+  credit_id: Id<Credits>,
+  amounts: Map<Int, PositiveCents>,
+) {
+  line_ids = amounts.keys()
+  histories = tx.all<Entry>("""
+    select line_id, payment_id, collected_cents, fee_cents, share_cents, line_total_cents
+    from {access.entries(staff)} where line_id = any({line_ids}) order by id
+    """)
+    .group_by(entry => entry.line_id)
+
+  var invoice_lines = lines_of(staff, edit tx, invoice_id), reversals = List<Entry>()
+  for edit line in invoice_lines {
+    cents = amounts.get(line.id) else continue
+    reversals.append(entries.credit(edit line, cents, histories.get(line.id) else []))
+  }
+
+  // The cash has to leave first, since a line may never have more than it's due.
+  post(staff, edit tx, reversals, credit_id)
+  tx.execute("""
+    update {access.lines(staff)}
+    set credited_cents =
+      (select sum(cents) from {access.credit_lines(staff)} where credit_line.line_id = line.id)
+    where id = any({line_ids})
+    """)
+
+  _ = apply(staff, edit tx, invoice_id, entries.freed_by(reversals), credit_id)
+}
+
 // The order decides which line gets an odd cent, so it has to be the same for each payment.
-pub fn lines_of(staff: Finance, edit tx: Tx, invoice_id: Id<Invoices>) -> List<Line> {
+fn lines_of(staff: Finance, edit tx: Tx, invoice_id: Id<Invoices>) -> List<Line> {
   tx.all<Line>("""
     select id, fee_bps, billed_cents, credited_cents, collected_cents, is_held
     from {access.lines(staff)} where invoice_id = {invoice_id} order by id
     """)
 }
 
+data StoredEntry is Row { entry: Entry, credit_id: Id<Credits>? }
+
 // Saves entries, and brings the totals of their lines and payments up to date.
-fn post(staff: Finance, edit tx: Tx, new: [Entry]) {
+fn post(staff: Finance, edit tx: Tx, new: [Entry], credit_id: Id<Credits>?) {
   stored = access.entries(staff)
-  _ = tx.insert_all(stored, new)
+  _ = tx.insert_all(stored, new.map(entry => StoredEntry { entry, credit_id }))
 
   line_ids = Set.of(new.map(entry => entry.line_id)).keys()
   tx.execute("""
@@ -52,6 +96,7 @@ fn post(staff: Finance, edit tx: Tx, new: [Entry]) {
 data TracedEntry is Json, Row {
   id: Int,
   payment_id: Int,
+  credit_id: Int?,
   invoice_id: Int,
   line_id: Int,
   publisher_id: Int,
@@ -63,7 +108,11 @@ data TracedEntry is Json, Row {
   posted_at: Moment,
 }
 
-data EntryFilter is http.Query { payment_id: Int? = none, line_id: Int? = none }
+data EntryFilter is http.Query {
+  payment_id: Int? = none,
+  credit_id: Int? = none,
+  line_id: Int? = none,
+}
 
 fn list_entries(staff: Finance, filter: EntryFilter, paging: Paging) -> Page<TracedEntry> {
   var rows: sql.Rows<TracedEntry> = """
@@ -71,6 +120,7 @@ fn list_entries(staff: Finance, filter: EntryFilter, paging: Paging) -> Page<Tra
     from {access.entries(staff)} join {access.lines(staff)} on line.id = entry.line_id
     """
   if filter.payment_id is some(id) { rows = rows.where("payment_id = {id}") }
+  if filter.credit_id is some(id) { rows = rows.where("credit_id = {id}") }
   if filter.line_id is some(id) { rows = rows.where("line_id = {id}") }
   db.page<TracedEntry>(rows, "id", paging.page())
 }

@@ -11,6 +11,7 @@ import server/http
 import ./access { Role }
 import ./accounts
 import ./buyers
+import ./credits
 import ./database
 import ./disputes
 import ./invoices
@@ -26,6 +27,7 @@ fn add_routes(edit router: http.Router<Text>) {
   ledger.add_routes(edit router)
   payments.add_routes(edit router)
   disputes.add_routes(edit router)
+  credits.add_routes(edit router)
   router.health("/healthz", () => true)
 }
 

@@ -137,3 +137,19 @@ pub fn dispute(
 }
 
 pub fn resolve(dispute_id: Int) -> Reply { admin().post("/disputes/{dispute_id}/resolve", "") }
+
+// Each of `lines` is a line's id and the cents to credit it.
+pub fn credit(invoice: Int, reference: Str, lines: [(Int, Int)]) -> Reply {
+  items = lines.map(((id, cents)) => json.object().put("line_id", id).put("cents", cents).finish())
+  body = "\{\"reference\":\"{reference}\",\"reason\":\"Bots\",\"lines\":[{items.join(",")}]}"
+  admin().post("/invoices/{invoice}/credits", body)
+}
+
+pub fn credit_campaign(invoice: Int, reference: Str, campaign: Str, cents: Int) -> Reply {
+  body = json.object()
+    .put("reference", reference)
+    .put("reason", "Bots")
+    .put("campaign", campaign)
+    .put("cents", cents)
+  admin().post("/invoices/{invoice}/credits", body.finish())
+}

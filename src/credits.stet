@@ -1,0 +1,149 @@
+// Credits to a buyer, as for invalid traffic. One may come long after its lines were paid.
+import error
+import json { Json }
+import sql { Row }
+import server/db { Page, Tx }
+import server/http { Created }
+import server/row
+import server/row_ids { Id }
+import server/verbs { Verbs }
+import ./access { Credits, Finance, Invoices }
+import ./fields { Name, Paging, Reason, max_lines }
+import ./invoices
+import ./ledger
+import ./money { Cents, PositiveCents }
+
+pub fn add_routes(edit router: http.Router<Text>) {
+  router.with(fields.many_lines, group => {
+    group.change("POST /invoices/:invoice_id/credits", add_credit)
+  })
+
+  router.read("GET /credits", list_credits)
+  router.query("GET /credits/:id/lines", list_lines)
+}
+
+data Credit is Json, Row {
+  id: Id<Credits>,
+  invoice_id: Int,
+  reference: Text,
+  reason: Text,
+  cents: Int,
+  issued_at: Moment,
+}
+
+data CreditLine is Json, Row { line_id: Int, cents: PositiveCents }
+type NamedLines = List<CreditLine> where 1 <= it.size <= max_lines
+
+// It has either `lines`, or a `campaign` and the `cents` to spread over that campaign's lines.
+data NewCredit is Json {
+  reference: Name,
+  reason: Reason,
+  lines: NamedLines?,
+  campaign: Name?,
+  cents: PositiveCents?,
+}
+
+data StoredLine is Row { credit_id: Id<Credits>, line: CreditLine }
+
+fn add_credit(
+  staff: Finance,
+  edit tx: Tx,
+  invoice_id: Id<Invoices>,
+  new: NewCredit,
+) -> Created<Credit> {
+  _ = error.found(invoices.buyer_of(staff, edit tx, invoice_id))
+
+  // A repeat is told that it's one, even if the first left nothing more to credit.
+  if tx.one<Int>("""
+    select id from {access.credits(staff)}
+    where invoice_id = {invoice_id} and reference = {new.reference}
+    """)
+      is not none {
+    fail error.conflict("That credit is already recorded.", code: "reference_taken")
+  }
+
+  creditable = tx.all<Creditable>("""
+    select id, campaign, billed_cents - credited_cents as due_cents from {access.lines(staff)}
+    where invoice_id = {invoice_id} order by id
+    """)
+  parts = match (new.lines, new.campaign, new.cents) {
+    (some(named), none, none) => check_named(creditable, named)
+    (none, some(campaign), some(cents)) => spread(creditable, campaign, cents)
+    else => fail error.bad_request("A credit has either lines, or a campaign and cents.")
+  }
+
+  total = parts.sum(part => Int(part.cents))
+  credit = row.required(tx.execute_one<Credit>("""
+    insert into {access.credits(staff)} (invoice_id, reference, reason, cents)
+    values ({invoice_id}, {new.reference}, {new.reason}, {total}) returning *
+    """))
+
+  stored = parts.map(line => StoredLine { credit_id: credit.id, line })
+  _ = tx.insert_all(access.credit_lines(staff), stored)
+  ledger.credit(
+    staff,
+    edit tx,
+    invoice_id,
+    credit.id,
+    Map.of(parts, part => (part.line_id, part.cents)),
+  )
+  Created(credit)
+}
+
+data Creditable is Row { id: Int, campaign: Text, due_cents: Cents }
+
+fn too_large() -> error.Error {
+  error.conflict("That's more than is left to credit.", code: "credit_too_large")
+}
+
+fn check_named(creditable: [Creditable], named: [CreditLine]) -> List<CreditLine> {
+  if Set.of(named.map(part => part.line_id)).size != named.size {
+    fail error.bad_request("A credit can only name a line once.")
+  }
+
+  due = Map.of(creditable, line => (line.id, line.due_cents))
+  for part in named {
+    most = due.get(part.line_id) else fail invoices.unknown_line()
+    if part.cents > most { fail too_large() }
+  }
+
+  copy named
+}
+
+type Amount = Decimal(2)
+
+// Shares `cents` among a campaign's lines, in proportion to what's left to credit on each.
+fn spread(creditable: [Creditable], campaign: Str, cents: PositiveCents) -> List<CreditLine> {
+  named = creditable.filter(line => line.campaign == campaign)
+  if named.is_empty() { fail invoices.unknown_campaign() }
+
+  weights = named.map(line => Int(line.due_cents))
+  if cents > weights.sum() { fail too_large() }
+  shares = Amount.units(cents).split_by_weights(weights) else panic("some weight is positive")
+
+  var parts = List<CreditLine>()
+  for i, share in shares {
+    if share.units > 0 {
+      parts.push(CreditLine { line_id: named[i].id, cents: share.units })
+    }
+  }
+
+  parts
+}
+
+data CreditFilter is http.Query { invoice_id: Int? = none }
+
+fn list_credits(staff: Finance, filter: CreditFilter, paging: Paging) -> Page<Credit> {
+  var rows = access.credits(staff)
+  if filter.invoice_id is some(id) { rows = rows.where("invoice_id = {id}") }
+  db.page<Credit>(rows, "id", paging.page())
+}
+
+fn list_lines(staff: Finance, edit tx: Tx, id: Id<Credits>, paging: Paging) -> Page<CreditLine> {
+  _ = error.found(tx.find<Credit>(access.credits(staff), id))
+  tx.page<CreditLine>(
+    access.credit_lines(staff).where("credit_id = {id}"),
+    "line_id",
+    paging.page(),
+  )
+}
