@@ -160,6 +160,12 @@ pub Credits is row_ids.Table {
 pub type CreditLines {}
 CreditLines is tables.Shared { name = "credit_line" }
 
+pub type Statements {}
+Statements is tables.Shared { name = "statement" }
+
+pub type StatementLines {}
+StatementLines is tables.Shared { name = "statement_line" }
+
 // ## What staff reach
 
 pub fn accounts(_: Admin) -> Table<Accounts> { Accounts.rows() }
@@ -173,6 +179,8 @@ pub fn disputes(_: Finance) -> Table<Disputes> { Disputes.rows() }
 pub fn dispute_lines(_: Finance) -> Table<DisputeLines> { DisputeLines.rows() }
 pub fn credits(_: Finance) -> Table<Credits> { Credits.rows() }
 pub fn credit_lines(_: Finance) -> Table<CreditLines> { CreditLines.rows() }
+pub fn statements(_: Finance) -> Table<Statements> { Statements.rows() }
+pub fn statement_lines(_: Finance) -> Table<StatementLines> { StatementLines.rows() }
 
 pub fn has_publisher(edit tx: Tx, id: Id<Publishers>) -> Bool {
   tx.one<Int>("select id from {Publishers.rows()} where id = {id}") is not none
@@ -182,4 +190,25 @@ pub fn has_publisher(edit tx: Tx, id: Id<Publishers>) -> Bool {
 
 pub fn Reader.publisher(self) -> sql.Rows<Publishers> {
   Publishers.rows().where("id = {@publisher_id}").read_only()
+}
+
+pub fn Reader.lines(self) -> sql.Rows<InvoiceLines> {
+  InvoiceLines.rows().where("publisher_id = {@publisher_id}").read_only()
+}
+
+// An invoice's row has no amounts, so it tells nothing of other publishers' lines.
+pub fn Reader.invoices(self) -> sql.Rows<Invoices> {
+  Invoices.rows().where("id in (select line.invoice_id from {@lines()})").read_only()
+}
+
+pub fn Reader.buyers(self) -> sql.Rows<Buyers> {
+  Buyers.rows().where("id in (select invoice.buyer_id from {@invoices()})").read_only()
+}
+
+pub fn Reader.statements(self) -> sql.Rows<Statements> {
+  Statements.rows().where("publisher_id = {@publisher_id}").read_only()
+}
+
+pub fn Reader.statement_lines(self) -> sql.Rows<StatementLines> {
+  StatementLines.rows().where("publisher_id = {@publisher_id}").read_only()
 }

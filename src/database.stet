@@ -61,7 +61,7 @@ pub Migrations is db.Schema {
           share_cents bigint not null
             generated always as (collected_cents - collected_cents * fee_bps / 10000) stored);
         create index on line (invoice_id, id);
-        create index on line (publisher_id, id)
+        create unique index on line (publisher_id, id)
         """,
     ),
     db.step(
@@ -185,5 +185,80 @@ pub Migrations is db.Schema {
         credited_cents = (select coalesce(sum(cents), 0) from credit_line where line_id = line.id)
         """,
     ),
+    db.step(
+      "create_statement",
+      """
+        create table statement (
+          publisher_id bigint not null references publisher,
+          number bigint not null,
+          closed_at timestamptz not null default now(),
+          collected_cents bigint not null,
+          fee_cents bigint not null,
+          share_cents bigint not null,
+          brought_forward_cents bigint not null,
+          payout_cents bigint not null,
+          carried_forward_cents bigint not null,
+          primary key (publisher_id, number),
+          check (payout_cents = greatest(brought_forward_cents + share_cents, 0)),
+          check (carried_forward_cents = least(brought_forward_cents + share_cents, 0)));
+
+        alter table line
+          add stated_cents bigint not null default 0 check (stated_cents >= 0),
+          add stated_share_cents bigint not null
+            generated always as (stated_cents - stated_cents * fee_bps / 10000) stored;
+
+        create table statement_line (
+          publisher_id bigint not null,
+          number bigint not null,
+          line_id bigint not null,
+          collected_cents bigint not null,
+          fee_cents bigint not null,
+          share_cents bigint not null,
+          primary key (publisher_id, number, line_id),
+          foreign key (publisher_id, number) references statement,
+          foreign key (publisher_id, line_id) references line (publisher_id, id),
+          check (collected_cents = fee_cents + share_cents));
+        create index on statement_line (line_id)
+        """,
+    ),
+    db_rules.on_insert(
+      "statement_follows_the_last",
+      "statement",
+      """
+        (new.number = 1 and new.brought_forward_cents = 0) or exists (
+          select 1 from statement
+          where publisher_id = new.publisher_id and number = new.number - 1
+            and carried_forward_cents = new.brought_forward_cents)
+        """,
+    ),
+    db_rules.always(
+      "statement_adds_up",
+      "statement",
+      """
+        (collected_cents, fee_cents, share_cents) = (
+          select sum(collected_cents), sum(fee_cents), sum(share_cents) from statement_line
+          where publisher_id = statement.publisher_id and number = statement.number)
+        """,
+    ),
+    db_rules.always(
+      "releases_add_up",
+      "line",
+      """
+        (stated_cents, stated_share_cents) = (
+          select coalesce(sum(collected_cents), 0), coalesce(sum(share_cents), 0)
+          from statement_line where line_id = line.id)
+        """,
+    ),
+    db_rules.on_update(
+      "only_free_collected_cash_is_released",
+      "line",
+      """
+        new.stated_cents <= old.stated_cents
+          or (new.stated_cents <= new.collected_cents and not new.is_held)
+        """,
+    ),
+    db_rules.on_update("statement_never_changes", "statement", "false"),
+    db_rules.on_update("statement_line_never_changes", "statement_line", "false"),
+    db_rules.on_delete("statement_line_is_kept", "statement_line", "false"),
   ]
 }

@@ -18,6 +18,7 @@ import ./invoices
 import ./ledger
 import ./payments
 import ./publishers
+import ./statements
 
 fn add_routes(edit router: http.Router<Text>) {
   publishers.add_routes(edit router)
@@ -28,6 +29,7 @@ fn add_routes(edit router: http.Router<Text>) {
   payments.add_routes(edit router)
   disputes.add_routes(edit router)
   credits.add_routes(edit router)
+  statements.add_routes(edit router)
   router.health("/healthz", () => true)
 }
 

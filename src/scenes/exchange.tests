@@ -153,3 +153,5 @@ pub fn credit_campaign(invoice: Int, reference: Str, campaign: Str, cents: Int) 
     .put("cents", cents)
   admin().post("/invoices/{invoice}/credits", body.finish())
 }
+
+pub fn close(publisher: Int) -> Reply { admin().post("/publishers/{publisher}/statements", "") }
