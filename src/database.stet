@@ -260,5 +260,13 @@ pub Migrations is db.Schema {
     db_rules.on_update("statement_never_changes", "statement", "false"),
     db_rules.on_update("statement_line_never_changes", "statement_line", "false"),
     db_rules.on_delete("statement_line_is_kept", "statement_line", "false"),
+    db.step(
+      "add_uncollected_share",
+      """
+        alter table line add uncollected_share_cents bigint not null generated always as (
+          (billed_cents - credited_cents) - (billed_cents - credited_cents) * fee_bps / 10000
+            - (collected_cents - collected_cents * fee_bps / 10000)) stored
+        """,
+    ),
   ]
 }

@@ -14,6 +14,7 @@ import ./buyers
 import ./credits
 import ./database
 import ./disputes
+import ./earnings
 import ./invoices
 import ./ledger
 import ./payments
@@ -30,6 +31,7 @@ fn add_routes(edit router: http.Router<Text>) {
   disputes.add_routes(edit router)
   credits.add_routes(edit router)
   statements.add_routes(edit router)
+  earnings.add_routes(edit router)
   router.health("/healthz", () => true)
 }
 

@@ -155,3 +155,9 @@ pub fn credit_campaign(invoice: Int, reference: Str, campaign: Str, cents: Int) 
 }
 
 pub fn close(publisher: Int) -> Reply { admin().post("/publishers/{publisher}/statements", "") }
+
+// Returns what the publisher has earned, and how much of it is uncollected, held, payable and paid.
+pub fn balance(publisher: Int) -> List<Int> {
+  reply = admin().get("/publishers/{publisher}/balance")
+  ["earned", "uncollected", "held", "payable", "paid"].map(name => reply.int_at("{name}_cents"))
+}
