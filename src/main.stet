@@ -19,6 +19,7 @@ import ./invoices
 import ./ledger
 import ./payments
 import ./publishers
+import ./reports
 import ./statements
 
 fn add_routes(edit router: http.Router<Text>) {
@@ -32,6 +33,7 @@ fn add_routes(edit router: http.Router<Text>) {
   credits.add_routes(edit router)
   statements.add_routes(edit router)
   earnings.add_routes(edit router)
+  reports.add_routes(edit router)
   router.health("/healthz", () => true)
 }
 

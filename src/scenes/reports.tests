@@ -1,0 +1,43 @@
+import keys
+import server/scenarios
+import ./exchange {
+  add_invoice, add_publisher, admin, close, column, created, credit, dispute, pay, small_exchange,
+  with_server,
+}
+
+with scenarios, Keys, keys.KeyChecks = exchange.test_keys()
+
+test "unpaid invoices are ranked by the publishers' money that they hold up" {
+  with_server(() => {
+    ads = small_exchange()
+    high_fee = add_publisher("Coupons", fee_bps: 9000)
+    large = add_invoice(ads.buyer, "INV-2", [(high_fee, "fall", 4500)])
+    small = add_invoice(ads.buyer, "INV-3", [(ads.blog, "fall", 500)])
+    _ = created(dispute(ads.invoice, "D-1", campaigns: ["summer"]))
+
+    path = "/reports/unpaid-invoices"
+    expect column(path, "invoice_id") == [ads.invoice, small, large]
+    expect column(path, "held_up_cents") == [830, 450, 450]
+    expect column(path, "disputed_cents") == [80, 0, 0]
+    expect column(path, "publishers_waiting") == [2, 1, 1]
+    after = admin().get("{path}?limit=2").text_at("next")
+    expect column("{path}?after={after}", "invoice_id") == [large]
+
+    _ = created(pay(ads, "wire 1", 900))
+    _ = created(exchange.send_payment(ads.buyer, small, "wire 2", 500))
+    expect column(path, "invoice_id") == [large, ads.invoice]
+  })
+}
+
+test "the cash report accounts for every cent received" {
+  with_server(() => {
+    ads = small_exchange()
+    expect admin().get("/reports/cash").int_at("received_cents") == 0
+    _ = created(pay(ads, "wire 1", 1050))
+    _ = created(credit(ads.invoice, "CN-1", [(3, 100)]))
+    expect close(ads.blog).status() == 201
+    expect admin().get("/reports/cash").body
+      == `{"received_cents":1050,"share_cents":750,`
+        + `"fee_cents":150,"unapplied_cents":150,"paid_out_cents":270}`
+  })
+}
