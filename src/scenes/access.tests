@@ -1,0 +1,64 @@
+// These find each route by themselves, including any that's added later.
+import keys
+import server/access_test { Customer }
+import server/request_search
+import server/scenarios
+import server/test_db
+import ./exchange { add_buyer, add_invoice, add_publisher, admin, created, with_server }
+
+with scenarios, Keys, keys.KeyChecks = exchange.test_keys()
+
+// A publisher with a statement, a dispute, a credit and earnings that are still uncollected.
+fn set_up_publisher(name: Str) -> Customer {
+  (publisher, buyer) = (add_publisher(name), add_buyer("buyer of {name}"))
+  campaign = "campaign of {name}"
+  invoice = add_invoice(buyer, "invoice of {name}", [
+    (publisher, campaign, 600),
+    (publisher, "other", 300),
+    (publisher, "other", 100),
+  ])
+  _ = created(exchange.send_payment(buyer, invoice, "first wire", 100))
+  expect exchange.close(publisher).status() == 201
+  on_account = created(exchange.send_payment(buyer, none, "second wire", 300))
+  expect exchange.apply_cash(on_account, invoice, name, 50).status() == 201
+  expect exchange.close(publisher).status() == 201
+  _ = created(exchange.dispute(invoice, "D-1", campaigns: [copy campaign, "other"]))
+  _ = created(exchange.credit_campaign(invoice, "CN-1", campaign, 550))
+  last_line = exchange.column("/invoices/{invoice}/lines", "id")[2]
+  _ = created(exchange.credit(invoice, "CN-2", [(last_line, 1), (last_line - 1, 1)]))
+
+  person = exchange.sign_in_to(publisher, name)
+  for list in ["uncollected", "statements", "statements/1/lines"] {
+    path = "/publishers/{publisher}/{list}"
+    _ = person.get("{path}?after={person.get("{path}?limit=1").text_at("next")}")
+  }
+
+  Customer {
+    people: [person],
+    staff: [admin(), exchange.add_finance("clerk")],
+    staff_only: [
+      "/accounts/*",
+      "/buyers/*",
+      "/invoices/*",
+      "/payments/*",
+      "/entries",
+      "/disputes/*",
+      "/credits/*",
+      "/reports/*",
+      "GET POST /publishers",
+      "PUT /publishers/:publisher_id/fee",
+      "POST /publishers/:publisher_id/statements",
+    ],
+    refused: [(person, "POST PUT PATCH DELETE /*")],
+  }
+}
+
+test "each route keeps publishers apart, and lets none of them write" {
+  set_time_limit(5m)
+  access_test.run(with_server, set_up_publisher)
+}
+
+test "no request breaks a rule of the database, panics or gets a 500" (seed: request_search.Seed) {
+  set_time_limit(5m)
+  request_search.run(with_server, seed, set_up_publisher)
+}
