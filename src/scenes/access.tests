@@ -3,7 +3,6 @@ import keys
 import server/access_test { Customer }
 import server/request_search
 import server/scenarios
-import server/test_db
 import ./exchange { add_buyer, add_invoice, add_publisher, admin, created, with_server }
 
 with scenarios, Keys, keys.KeyChecks = exchange.test_keys()
@@ -61,4 +60,15 @@ test "each route keeps publishers apart, and lets none of them write" {
 test "no request breaks a rule of the database, panics or gets a 500" (seed: request_search.Seed) {
   set_time_limit(5m)
   request_search.run(with_server, seed, set_up_publisher)
+}
+
+// The search above can't repeat these, since each only works once.
+test "a publisher can't issue a credit or apply cash" {
+  with_server(() => {
+    ann = exchange.sign_in_to(exchange.small_exchange().news, "ann")
+      .with_header("idempotency-key", "k")
+    credit = `{"reference":"CN-1","reason":"Bots","lines":[{"line_id":2,"cents":1}]}`
+    expect ann.post("/invoices/1/credits", credit).status() == 403
+    expect ann.post("/payments/1/applications", `{"invoice_id":1}`).status() == 403
+  })
 }

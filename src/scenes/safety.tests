@@ -1,0 +1,99 @@
+// What holds when something outside the handlers goes wrong.
+import keys
+import sql
+import server/db { Db }
+import server/scenarios
+import server/test_db
+import ./exchange {
+  close, collected, column, created, credit, dispute, pay, small_exchange, with_server,
+}
+
+with scenarios, Keys, keys.KeyChecks = exchange.test_keys()
+
+test "whatever fails, a payment, a credit and a statement that are sent again each count once" {
+  set_time_limit(5m)
+  with_server(() => {
+    ads = small_exchange()
+    simulate(() => {
+      _ = pay(ads, "wire 1", 1000)
+      _ = credit(ads.invoice, "CN-1", [(1, 100)])
+      _ = close(ads.news)
+    })
+
+    expect pay(ads, "wire 1", 1000).status() is 201 | 409
+    expect credit(ads.invoice, "CN-1", [(1, 100)]).status() is 201 | 409
+    expect close(ads.news).status() is 201 | 409
+    expect collected(ads.invoice) == [500, 300, 100]
+    expect column("/payments", "unapplied_cents") == [100]
+    expect column("/publishers/{ads.news}/statements", "share_cents").sum() == 480
+  })
+}
+
+// Returns the database's reason for refusing a write that no handler sends.
+fn refusal_of(write: Sql) -> Text {
+  with db.Pool = db.new_pool(), Db = test_db.of_scene() {
+    db.transaction(tx => tx.execute(db.unchecked(copy write))) catch e { return "{e.detail()}" }
+  }
+
+  "it was saved"
+}
+
+test "the database refuses a write that would break a rule" {
+  with_server(() => {
+    ads = small_exchange()
+    _ = created(pay(ads, "wire 1", 500))
+    _ = created(exchange.send_payment(exchange.add_buyer("Bolt"), none, "wire 2", 500))
+    expect close(ads.news).status() == 201
+    _ = created(dispute(ads.invoice, "D-1", line_ids: [2]))
+
+    cases: List<(Sql, Str)> = [
+      ("update payment set unapplied_cents = 1 where id = 1", "payment_adds_up"),
+      ("update line set collected_cents = 301 where id = 1", "line_adds_up"),
+      ("update line set collected_cents = 601 where id = 1", "line_unpaid_cents_check"),
+      ("update line set credited_cents = 1 where id = 1", "credits_add_up"),
+      ("update line set is_held = true where id = 1", "only_disputed_lines_are_held"),
+      ("update line set stated_cents = 0 where id = 1", "releases_add_up"),
+      ("update entry set posted_at = now()", "entry_never_changes"),
+      ("update statement set closed_at = now()", "statement_never_changes"),
+      ("update statement_line set number = 1", "statement_line_never_changes"),
+      (
+        "insert into statement_line values (1, 1, 2, 0, 0, 0)",
+        "statement_line_publisher_id_line_id_fkey",
+      ),
+      (
+        """
+          with added as (insert into entry values (9, 1, 2, 5, 1, 4, 305)),
+            taken as (update payment set unapplied_cents = 495 where id = 2)
+          update line set collected_cents = 305 where id = 1
+          """,
+        "cash_stays_with_its_buyer",
+      ),
+      (
+        """
+          with added as (insert into entry values (9, 2, 1, 10, 1, 9, 160)),
+            taken as (update payment set cents = 510 where id = 1)
+          update line set collected_cents = 160 where id = 2
+          """,
+        "held_line_takes_no_cash",
+      ),
+      (
+        """
+          with closed as (insert into statement values (2, 1, now(), 150, 15, 135, 0, 135, 0)),
+            added as (insert into statement_line values (2, 1, 2, 150, 15, 135))
+          update line set stated_cents = 150 where id = 2
+          """,
+        "only_free_collected_cash_is_released",
+      ),
+      (
+        """
+          with closed as (insert into statement values (1, 3, now(), 0, 0, 0, 0, 0, 0))
+          insert into statement_line values (1, 3, 1, 0, 0, 0)
+          """,
+        "statement_follows_the_last",
+      ),
+      ("insert into statement values (1, 2, now(), 5, 0, 5, 0, 5, 0)", "statement_adds_up"),
+    ]
+
+    for (write, rule) in cases { expect refusal_of(write).contains(rule) }
+  })
+}
