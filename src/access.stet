@@ -8,6 +8,7 @@ import sql { Row }
 import server/auth
 import server/db { Tx }
 import server/http { SignedIn, Staff }
+import server/row
 import server/row_ids { Id }
 import server/tables
 import server/verbs
@@ -24,6 +25,23 @@ pub type Finance = Staff<Text>
 
 pub type Admin = verbs.HasRole<Text, 2>
 expect Int(Role.admin) == 2
+
+// Staff whose request has the books to itself until it commits, across all copies of the server.
+// Only a Bookkeeper can write a table that has money in it, so what one has read stays true.
+//
+// Serializable transactions would do that too, but a long one, such as a large publisher's
+// statement, can lose to shorter ones on every try.
+pub check Bookkeeper { pub readonly staff: Finance }
+
+pub Bookkeeper is verbs.Caller<Text> {
+  checks = ["staff"]
+  never_refuses = true  // So `admit` only runs in the change itself, where it can lock.
+
+  fn admit(take by: Finance, _given: (), edit tx: Tx) -> Bookkeeper {
+    _ = row.required(tx.one<Int>("select id from {Books.rows()} for update"))
+    Bookkeeper { staff: by }
+  }
+}
 
 // Someone who may read the records of the publisher in the path: its own people, and staff.
 pub check Reader { publisher_id: Id<Publishers> }
@@ -70,6 +88,9 @@ pub fn sign_in(request: http.SignInRequest, admin_token: keys.Key) -> auth.SignI
 // ## Tables
 
 pub type Table<T> = sql.Writable<T, sql.Everyone>
+
+type Books {}
+Books is tables.Shared { name = "books" }
 
 pub type Publishers {}
 Publishers is tables.Shared { name = "publisher" }
@@ -171,20 +192,32 @@ StatementLines is tables.Shared { name = "statement_line" }
 pub fn accounts(_: Admin) -> Table<Accounts> { Accounts.rows() }
 pub fn publishers(_: Finance) -> Table<Publishers> { Publishers.rows() }
 pub fn buyers(_: Finance) -> Table<Buyers> { Buyers.rows() }
-pub fn invoices(_: Finance) -> Table<Invoices> { Invoices.rows() }
-pub fn lines(_: Finance) -> Table<InvoiceLines> { InvoiceLines.rows() }
-pub fn payments(_: Finance) -> Table<Payments> { Payments.rows() }
-pub fn entries(_: Finance) -> Table<Entries> { Entries.rows() }
-pub fn disputes(_: Finance) -> Table<Disputes> { Disputes.rows() }
-pub fn dispute_lines(_: Finance) -> Table<DisputeLines> { DisputeLines.rows() }
-pub fn credits(_: Finance) -> Table<Credits> { Credits.rows() }
-pub fn credit_lines(_: Finance) -> Table<CreditLines> { CreditLines.rows() }
-pub fn statements(_: Finance) -> Table<Statements> { Statements.rows() }
-pub fn statement_lines(_: Finance) -> Table<StatementLines> { StatementLines.rows() }
+pub fn invoices(_: Finance) -> sql.Rows<Invoices> { Invoices.rows().read_only() }
+pub fn lines(_: Finance) -> sql.Rows<InvoiceLines> { InvoiceLines.rows().read_only() }
+pub fn payments(_: Finance) -> sql.Rows<Payments> { Payments.rows().read_only() }
+pub fn entries(_: Finance) -> sql.Rows<Entries> { Entries.rows().read_only() }
+pub fn disputes(_: Finance) -> sql.Rows<Disputes> { Disputes.rows().read_only() }
+pub fn dispute_lines(_: Finance) -> sql.Rows<DisputeLines> { DisputeLines.rows().read_only() }
+pub fn credits(_: Finance) -> sql.Rows<Credits> { Credits.rows().read_only() }
+pub fn credit_lines(_: Finance) -> sql.Rows<CreditLines> { CreditLines.rows().read_only() }
+pub fn statements(_: Finance) -> sql.Rows<Statements> { Statements.rows().read_only() }
 
 pub fn has_publisher(edit tx: Tx, id: Id<Publishers>) -> Bool {
   tx.one<Int>("select id from {Publishers.rows()} where id = {id}") is not none
 }
+
+// ## What a bookkeeper may write
+
+pub fn Bookkeeper.invoices(self) -> Table<Invoices> { Invoices.rows() }
+pub fn Bookkeeper.lines(self) -> Table<InvoiceLines> { InvoiceLines.rows() }
+pub fn Bookkeeper.payments(self) -> Table<Payments> { Payments.rows() }
+pub fn Bookkeeper.entries(self) -> Table<Entries> { Entries.rows() }
+pub fn Bookkeeper.disputes(self) -> Table<Disputes> { Disputes.rows() }
+pub fn Bookkeeper.dispute_lines(self) -> Table<DisputeLines> { DisputeLines.rows() }
+pub fn Bookkeeper.credits(self) -> Table<Credits> { Credits.rows() }
+pub fn Bookkeeper.credit_lines(self) -> Table<CreditLines> { CreditLines.rows() }
+pub fn Bookkeeper.statements(self) -> Table<Statements> { Statements.rows() }
+pub fn Bookkeeper.statement_lines(self) -> Table<StatementLines> { StatementLines.rows() }
 
 // ## What a publisher reaches
 

@@ -7,7 +7,7 @@ import server/http { Created }
 import server/row
 import server/row_ids { Id }
 import server/verbs { Verbs }
-import ./access { Credits, Finance, Invoices }
+import ./access { Bookkeeper, Credits, Finance, Invoices }
 import ./fields { Name, Paging, Reason, max_lines }
 import ./invoices
 import ./ledger
@@ -46,16 +46,16 @@ data NewCredit is Json {
 data StoredLine is Row { credit_id: Id<Credits>, line: CreditLine }
 
 fn add_credit(
-  staff: Finance,
+  keeper: Bookkeeper,
   edit tx: Tx,
   invoice_id: Id<Invoices>,
   new: NewCredit,
 ) -> Created<Credit> {
-  _ = error.found(invoices.buyer_of(staff, edit tx, invoice_id))
+  _ = error.found(invoices.buyer_of(keeper.staff, edit tx, invoice_id))
 
   // A repeat is told that it's one, even if the first left nothing more to credit.
   if tx.one<Int>("""
-    select id from {access.credits(staff)}
+    select id from {keeper.credits()}
     where invoice_id = {invoice_id} and reference = {new.reference}
     """)
       is not none {
@@ -63,7 +63,7 @@ fn add_credit(
   }
 
   creditable = tx.all<Creditable>("""
-    select id, campaign, billed_cents - credited_cents as due_cents from {access.lines(staff)}
+    select id, campaign, billed_cents - credited_cents as due_cents from {keeper.lines()}
     where invoice_id = {invoice_id} order by id
     """)
   parts = match (new.lines, new.campaign, new.cents) {
@@ -74,14 +74,14 @@ fn add_credit(
 
   total = parts.sum(part => Int(part.cents))
   credit = row.required(tx.execute_one<Credit>("""
-    insert into {access.credits(staff)} (invoice_id, reference, reason, cents)
+    insert into {keeper.credits()} (invoice_id, reference, reason, cents)
     values ({invoice_id}, {new.reference}, {new.reason}, {total}) returning *
     """))
 
   stored = parts.map(line => StoredLine { credit_id: credit.id, line })
-  _ = tx.insert_all(access.credit_lines(staff), stored)
+  _ = tx.insert_all(keeper.credit_lines(), stored)
   ledger.credit(
-    staff,
+    keeper,
     edit tx,
     invoice_id,
     credit.id,

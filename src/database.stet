@@ -268,5 +268,13 @@ pub Migrations is db.Schema {
             - (collected_cents - collected_cents * fee_bps / 10000)) stored
         """,
     ),
+    db.step(
+      "create_books",
+      """
+        -- Its one row is the lock that each change of money takes.
+        create table books (id bigint primary key check (id = 1));
+        insert into books values (1)
+        """,
+    ),
   ]
 }

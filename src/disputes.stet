@@ -6,7 +6,7 @@ import server/db { Page, Tx }
 import server/http { Created }
 import server/row_ids { Id }
 import server/verbs { Verbs }
-import ./access { Disputes, Finance, Invoices }
+import ./access { Bookkeeper, Disputes, Finance, Invoices }
 import ./entries { Cash }
 import ./fields { Name, Paging, Reason, max_lines }
 import ./invoices
@@ -56,18 +56,18 @@ data NamedLine is Row { id: Int, campaign: Text }
 data DisputeLine is Row { dispute_id: Id<Disputes>, line_id: Int }
 
 fn open_dispute(
-  staff: Finance,
+  keeper: Bookkeeper,
   edit tx: Tx,
   invoice_id: Id<Invoices>,
   new: NewDispute,
 ) -> Created<Dispute> {
-  _ = error.found(invoices.buyer_of(staff, edit tx, invoice_id))
+  _ = error.found(invoices.buyer_of(keeper.staff, edit tx, invoice_id))
   if new.campaigns.is_empty() and new.line_ids.is_empty() {
     fail error.bad_request("A dispute has to name campaigns or line_ids.")
   }
 
   named = tx.all<NamedLine>("""
-    select id, campaign from {access.lines(staff)}
+    select id, campaign from {keeper.lines()}
     where invoice_id = {invoice_id} and (campaign = any({new.campaigns}) or id = any({new.line_ids}))
     """)
   found_campaigns = Set.of(named.map(line => line.campaign))
@@ -76,44 +76,44 @@ fn open_dispute(
   if not new.line_ids.all(id => found_ids.has(id)) { fail invoices.unknown_line() }
 
   id = tx.execute_one<Id<Disputes>>("""
-    insert into {access.disputes(staff)} (invoice_id, reference, reason)
+    insert into {keeper.disputes()} (invoice_id, reference, reason)
     values ({invoice_id}, {new.reference}, {new.reason})
     on conflict (invoice_id, reference) do nothing returning id
     """)
     else fail error.conflict("That dispute is already recorded.", code: "reference_taken")
 
   held = named.map(line => DisputeLine { dispute_id: id, line_id: line.id })
-  _ = tx.insert_all(access.dispute_lines(staff), held)
-  update_holds(staff, edit tx, id)
-  Created(show_dispute(staff, edit tx, id))
+  _ = tx.insert_all(keeper.dispute_lines(), held)
+  update_holds(keeper, edit tx, id)
+  Created(show_dispute(keeper.staff, edit tx, id))
 }
 
 // Lifts the hold, and offers the lines any cash that was sent for the invoice in the meantime. If
 // the buyer was right, staff issue a credit first.
-fn resolve(staff: Finance, edit tx: Tx, id: Id<Disputes>) -> Dispute {
-  dispute = show_dispute(staff, edit tx, id)
+fn resolve(keeper: Bookkeeper, edit tx: Tx, id: Id<Disputes>) -> Dispute {
+  dispute = show_dispute(keeper.staff, edit tx, id)
   if dispute.resolved_at is not none {
     fail error.conflict("That dispute is already resolved.", code: "already_resolved")
   }
 
-  tx.must_change("update {access.disputes(staff)} set resolved_at = now() where id = {id}")
-  update_holds(staff, edit tx, id)
+  tx.must_change("update {keeper.disputes()} set resolved_at = now() where id = {id}")
+  update_holds(keeper, edit tx, id)
 
   waiting = tx.all<Cash>("""
-    select id as payment_id, unapplied_cents as cents from {access.payments(staff)}
+    select id as payment_id, unapplied_cents as cents from {keeper.payments()}
     where invoice_id = {dispute.invoice_id} and unapplied_cents > 0 order by id
     """)
-  _ = ledger.apply(staff, edit tx, dispute.invoice_id, waiting)
-  show_dispute(staff, edit tx, id)
+  _ = ledger.apply(keeper, edit tx, dispute.invoice_id, waiting)
+  show_dispute(keeper.staff, edit tx, id)
 }
 
 // Works out again whether each of a dispute's lines is held, since another may name it too.
-fn update_holds(staff: Finance, edit tx: Tx, id: Id<Disputes>) {
-  named = access.dispute_lines(staff)
+fn update_holds(keeper: Bookkeeper, edit tx: Tx, id: Id<Disputes>) {
+  named = keeper.dispute_lines()
   tx.execute("""
-    update {access.lines(staff)}
+    update {keeper.lines()}
     set is_held = exists (
-      select 1 from {named} join {access.disputes(staff)} on dispute.id = dispute_line.dispute_id
+      select 1 from {named} join {keeper.disputes()} on dispute.id = dispute_line.dispute_id
       where dispute_line.line_id = line.id and dispute.resolved_at is null)
     where id in (select dispute_line.line_id from {named} where dispute_line.dispute_id = {id})
     """)

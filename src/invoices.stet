@@ -7,7 +7,7 @@ import server/db { Page, Tx }
 import server/http { Created }
 import server/row_ids { Id }
 import server/verbs { Verbs }
-import ./access { Buyers, Finance, InvoiceLines, Invoices, Publishers }
+import ./access { Bookkeeper, Buyers, Finance, InvoiceLines, Invoices, Publishers }
 import ./buyers
 import ./fields { Name, Paging, max_lines }
 import ./money { Cents, FeeRate, max_cents }
@@ -58,14 +58,14 @@ data NewInvoice is Json { buyer_id: Id<Buyers>, number: Name, due_on: Date, line
 data StoredLine is Row { invoice_id: Id<Invoices>, fee_bps: FeeRate, line: NewLine }
 data AgreedRate is Row { id: Id<Publishers>, fee_bps: FeeRate }
 
-fn add_invoice(staff: Finance, edit tx: Tx, new: NewInvoice) -> Created<Invoice> {
+fn add_invoice(keeper: Bookkeeper, edit tx: Tx, new: NewInvoice) -> Created<Invoice> {
   if new.lines.sum(line => Int(line.billed_cents)) > max_cents {
     fail error.bad_request("An invoice can't be for more than {max_cents} cents.")
   }
 
-  buyers.check_exists(staff, edit tx, new.buyer_id)
+  buyers.check_exists(keeper.staff, edit tx, new.buyer_id)
   id = tx.execute_one<Id<Invoices>>("""
-    insert into {access.invoices(staff)} (buyer_id, number, due_on)
+    insert into {keeper.invoices()} (buyer_id, number, due_on)
     values ({new.buyer_id}, {new.number}, {new.due_on})
     on conflict (number) do nothing returning id
     """)
@@ -73,7 +73,7 @@ fn add_invoice(staff: Finance, edit tx: Tx, new: NewInvoice) -> Created<Invoice>
 
   publisher_ids = new.lines.map(line => line.publisher_id)
   agreed = tx.all<AgreedRate>(
-    "select id, fee_bps from {access.publishers(staff)} where id = any({publisher_ids})"
+    "select id, fee_bps from {access.publishers(keeper.staff)} where id = any({publisher_ids})"
   )
   rates = Map.of(agreed, rate => (rate.id, rate.fee_bps))
 
@@ -84,8 +84,8 @@ fn add_invoice(staff: Finance, edit tx: Tx, new: NewInvoice) -> Created<Invoice>
     stored.push(StoredLine { invoice_id: id, fee_bps, line })
   }
 
-  _ = tx.insert_all(access.lines(staff), stored)
-  Created(show_invoice(staff, edit tx, id))
+  _ = tx.insert_all(keeper.lines(), stored)
+  Created(show_invoice(keeper.staff, edit tx, id))
 }
 
 data InvoiceFilter is http.Query { buyer_id: Int? = none }

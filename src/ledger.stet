@@ -5,7 +5,7 @@ import server/db { Page, Tx }
 import server/http
 import server/row_ids { Id }
 import server/verbs { Verbs }
-import ./access { Credits, Finance, Invoices }
+import ./access { Bookkeeper, Credits, Finance, Invoices }
 import ./entries { Cash, Entry }
 import ./fields { Paging }
 import ./lines { Line }
@@ -16,22 +16,22 @@ pub fn add_routes(edit router: http.Router<Text>) { router.read("GET /entries", 
 // Pays an invoice's lines from each of `offers` in turn, and returns how much they took. If it was
 // a credit that freed the cash, the entries name that.
 pub fn apply(
-  staff: Finance,
+  keeper: Bookkeeper,
   edit tx: Tx,
   invoice_id: Id<Invoices>,
   offers: [Cash],
   credit_id: Id<Credits>? = none,
 ) -> Int {
-  var invoice_lines = lines_of(staff, edit tx, invoice_id), new = List<Entry>()
+  var invoice_lines = lines_of(keeper, edit tx, invoice_id), new = List<Entry>()
   for cash in offers { new.append(entries.apply(edit invoice_lines, cash)) }
-  post(staff, edit tx, new, credit_id)
+  post(keeper, edit tx, new, credit_id)
   new.sum(entry => entry.split.collected_cents)
 }
 
 // Carries out a credit whose lines have been saved, and whose `amounts` are by line id. The cash
 // that it frees was sent for this invoice, so the invoice's other lines are offered it first.
 pub fn credit(
-  staff: Finance,
+  keeper: Bookkeeper,
   edit tx: Tx,
   invoice_id: Id<Invoices>,
   credit_id: Id<Credits>,
@@ -40,53 +40,53 @@ pub fn credit(
   line_ids = amounts.keys()
   histories = tx.all<Entry>("""
     select line_id, payment_id, collected_cents, fee_cents, share_cents, line_total_cents
-    from {access.entries(staff)} where line_id = any({line_ids}) order by id
+    from {keeper.entries()} where line_id = any({line_ids}) order by id
     """)
     .group_by(entry => entry.line_id)
 
-  var invoice_lines = lines_of(staff, edit tx, invoice_id), reversals = List<Entry>()
+  var invoice_lines = lines_of(keeper, edit tx, invoice_id), reversals = List<Entry>()
   for edit line in invoice_lines {
     cents = amounts.get(line.id) else continue
     reversals.append(entries.credit(edit line, cents, histories.get(line.id) else []))
   }
 
   // The cash has to leave first, since a line may never have more than it's due.
-  post(staff, edit tx, reversals, credit_id)
+  post(keeper, edit tx, reversals, credit_id)
   tx.execute("""
-    update {access.lines(staff)}
+    update {keeper.lines()}
     set credited_cents =
-      (select sum(cents) from {access.credit_lines(staff)} where credit_line.line_id = line.id)
+      (select sum(cents) from {keeper.credit_lines()} where credit_line.line_id = line.id)
     where id = any({line_ids})
     """)
 
-  _ = apply(staff, edit tx, invoice_id, entries.freed_by(reversals), credit_id)
+  _ = apply(keeper, edit tx, invoice_id, entries.freed_by(reversals), credit_id)
 }
 
 // The order decides which line gets an odd cent, so it has to be the same for each payment.
-fn lines_of(staff: Finance, edit tx: Tx, invoice_id: Id<Invoices>) -> List<Line> {
+fn lines_of(keeper: Bookkeeper, edit tx: Tx, invoice_id: Id<Invoices>) -> List<Line> {
   tx.all<Line>("""
     select id, fee_bps, billed_cents, credited_cents, collected_cents, is_held
-    from {access.lines(staff)} where invoice_id = {invoice_id} order by id
+    from {keeper.lines()} where invoice_id = {invoice_id} order by id
     """)
 }
 
 data StoredEntry is Row { entry: Entry, credit_id: Id<Credits>? }
 
 // Saves entries, and brings the totals of their lines and payments up to date.
-fn post(staff: Finance, edit tx: Tx, new: [Entry], credit_id: Id<Credits>?) {
-  stored = access.entries(staff)
+fn post(keeper: Bookkeeper, edit tx: Tx, new: [Entry], credit_id: Id<Credits>?) {
+  stored = keeper.entries()
   _ = tx.insert_all(stored, new.map(entry => StoredEntry { entry, credit_id }))
 
   line_ids = Set.of(new.map(entry => entry.line_id)).keys()
   tx.execute("""
-    update {access.lines(staff)}
+    update {keeper.lines()}
     set collected_cents = (select sum(entry.collected_cents) from {stored} where entry.line_id = line.id)
     where id = any({line_ids})
     """)
 
   payment_ids = Set.of(new.map(entry => entry.payment_id)).keys()
   tx.execute("""
-    update {access.payments(staff)}
+    update {keeper.payments()}
     set unapplied_cents =
       cents - (select sum(entry.collected_cents) from {stored} where entry.payment_id = payment.id)
     where id = any({payment_ids})

@@ -7,7 +7,7 @@ import server/db { Page, Tx }
 import server/http { Created }
 import server/row_ids { Id }
 import server/verbs { Verbs }
-import ./access { Buyers, Finance, Invoices, Payments }
+import ./access { Bookkeeper, Buyers, Finance, Invoices, Payments }
 import ./buyers
 import ./entries { Cash }
 import ./fields { Name, Paging }
@@ -45,12 +45,14 @@ data NewPayment is Json {
   cents: PositiveCents,
 }
 
-fn add_payment(staff: Finance, edit tx: Tx, new: NewPayment) -> Created<Payment> {
-  buyers.check_exists(staff, edit tx, new.buyer_id)
-  if new.invoice_id is some(invoice_id) { check_invoice(staff, edit tx, invoice_id, new.buyer_id) }
+fn add_payment(keeper: Bookkeeper, edit tx: Tx, new: NewPayment) -> Created<Payment> {
+  buyers.check_exists(keeper.staff, edit tx, new.buyer_id)
+  if new.invoice_id is some(invoice_id) {
+    check_invoice(keeper.staff, edit tx, invoice_id, new.buyer_id)
+  }
 
   id = tx.execute_one<Id<Payments>>("""
-    insert into {access.payments(staff)}
+    insert into {keeper.payments()}
       (buyer_id, invoice_id, reference, received_on, cents, unapplied_cents)
     values
       ({new.buyer_id}, {new.invoice_id}, {new.reference}, {new.received_on}, {new.cents}, {new.cents})
@@ -59,10 +61,10 @@ fn add_payment(staff: Finance, edit tx: Tx, new: NewPayment) -> Created<Payment>
     else fail error.conflict("That payment is already recorded.", code: "reference_taken")
 
   if new.invoice_id is some(invoice_id) {
-    _ = ledger.apply(staff, edit tx, invoice_id, [Cash { payment_id: id.value, cents: new.cents }])
+    _ = ledger.apply(keeper, edit tx, invoice_id, [Cash { payment_id: id.value, cents: new.cents }])
   }
 
-  Created(show_payment(staff, edit tx, id))
+  Created(show_payment(keeper.staff, edit tx, id))
 }
 
 data NewApplication is Json { invoice_id: Id<Invoices>, cents: PositiveCents? }
@@ -70,13 +72,13 @@ data Application is Json { applied_cents: Int, unapplied_cents: Int }
 
 // Offers an invoice some of a payment's unapplied cash, or by default all of it.
 fn apply_payment(
-  staff: Finance,
+  keeper: Bookkeeper,
   edit tx: Tx,
   id: Id<Payments>,
   new: NewApplication,
 ) -> Created<Application> {
-  payment = show_payment(staff, edit tx, id)
-  check_invoice(staff, edit tx, new.invoice_id, payment.buyer_id)
+  payment = show_payment(keeper.staff, edit tx, id)
+  check_invoice(keeper.staff, edit tx, new.invoice_id, payment.buyer_id)
   cents: Cents = new.cents else payment.unapplied_cents
   if cents == 0 or cents > payment.unapplied_cents {
     fail error.conflict(
@@ -86,7 +88,7 @@ fn apply_payment(
   }
 
   applied_cents =
-    ledger.apply(staff, edit tx, new.invoice_id, [Cash { payment_id: id.value, cents }])
+    ledger.apply(keeper, edit tx, new.invoice_id, [Cash { payment_id: id.value, cents }])
   if applied_cents == 0 {
     fail error.conflict(
       "Each of the invoice's lines is paid or disputed.",

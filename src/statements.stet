@@ -8,7 +8,7 @@ import server/http { Created }
 import server/row
 import server/row_ids { Id }
 import server/verbs { Verbs }
-import ./access { Finance, Publishers, Reader }
+import ./access { Bookkeeper, Finance, Publishers, Reader }
 import ./fields { Paging }
 import ./payouts { Balance, Earning, Release }
 
@@ -36,18 +36,18 @@ data Statement is Json, Row {
 
 data StoredLine is Row { publisher_id: Id<Publishers>, number: Int, release: Release }
 
-fn close(staff: Finance, edit tx: Tx, publisher_id: Id<Publishers>) -> Created<Statement> {
+fn close(keeper: Bookkeeper, edit tx: Tx, publisher_id: Id<Publishers>) -> Created<Statement> {
   if not access.has_publisher(edit tx, publisher_id) { fail error.not_found() }
 
   last = tx.one<Statement>("""
-    select * from {access.statements(staff)} where publisher_id = {publisher_id}
+    select * from {keeper.statements()} where publisher_id = {publisher_id}
     order by number desc limit 1
     """)
   number = (last?.number else 0) + 1
   brought_forward: Balance = last?.carried_forward_cents else 0
 
   earnings = tx.all<Earning>("""
-    select id as line_id, fee_bps, collected_cents, stated_cents, is_held from {access.lines(staff)}
+    select id as line_id, fee_bps, collected_cents, stated_cents, is_held from {keeper.lines()}
     where publisher_id = {publisher_id} and collected_cents <> stated_cents order by id
     """)
   draft = payouts.draft(earnings, brought_forward)
@@ -56,7 +56,7 @@ fn close(staff: Finance, edit tx: Tx, publisher_id: Id<Publishers>) -> Created<S
   }
 
   statement = row.required(tx.execute_one<Statement>("""
-    insert into {access.statements(staff)} (
+    insert into {keeper.statements()} (
       publisher_id, number, collected_cents, fee_cents, share_cents,
       brought_forward_cents, payout_cents, carried_forward_cents)
     values (
@@ -66,7 +66,7 @@ fn close(staff: Finance, edit tx: Tx, publisher_id: Id<Publishers>) -> Created<S
     returning *
     """))
 
-  stored = access.statement_lines(staff)
+  stored = keeper.statement_lines()
   _ = tx.insert_all(stored, draft.releases.map(release => StoredLine {
     publisher_id,
     number,
@@ -75,7 +75,7 @@ fn close(staff: Finance, edit tx: Tx, publisher_id: Id<Publishers>) -> Created<S
 
   line_ids = draft.releases.map(release => release.line_id)
   tx.execute("""
-    update {access.lines(staff)}
+    update {keeper.lines()}
     set stated_cents = (
       select sum(statement_line.collected_cents) from {stored} where statement_line.line_id = line.id)
     where id = any({line_ids})
