@@ -4,11 +4,12 @@ import json { Json }
 import sql { Row }
 import server/db { Page, Tx }
 import server/http { Created }
+import server/owned
 import server/row_ids { Id }
 import server/verbs { Verbs }
 import ./access { Bookkeeper, Disputes, Finance, Invoices }
 import ./entries { Cash }
-import ./fields { Name, Paging, Reason, max_lines }
+import ./fields { Name, Reason, max_lines }
 import ./invoices
 import ./ledger
 
@@ -119,9 +120,12 @@ fn update_holds(keeper: Bookkeeper, edit tx: Tx, id: Id<Disputes>) {
     """)
 }
 
+// Each dispute may list thousands of lines.
+type ShortPaging = owned.Wanted<50>
+
 data DisputeFilter is http.Query { invoice_id: Int? = none, is_open: Bool? = none }
 
-fn list_disputes(staff: Finance, filter: DisputeFilter, paging: Paging) -> Page<Dispute> {
+fn list_disputes(staff: Finance, filter: DisputeFilter, paging: ShortPaging) -> Page<Dispute> {
   var rows = with_lines(staff)
   if filter.invoice_id is some(id) { rows = rows.where("invoice_id = {id}") }
   if filter.is_open is some(wanted) { rows = rows.where("(resolved_at is null) = {wanted}") }

@@ -79,13 +79,3 @@ pub fn credit(edit line: Line, cents: Cents, history: [Entry]) -> List<Entry> {
   line.credited_cents += cents
   entries
 }
-
-// Returns how much cash some reversals give back to each payment, oldest payment first.
-pub fn freed_by(reversals: [Entry]) -> List<Cash> {
-  var freed = Map<Int, Int>()
-  for entry in reversals {
-    freed.get_or_insert(entry.payment_id, 0) -= entry.split.collected_cents
-  }
-
-  freed.map((payment_id, cents) => Cash { payment_id, cents }).sorted_by(cash => cash.payment_id)
-}

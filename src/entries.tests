@@ -10,8 +10,6 @@ test "a credit cancels what's unpaid, and then gives back the newest cash" {
 
   reversals = credit(edit lines[0], 40, history)
   expect moved(reversals) == [(8, -30), (7, -10)]
-  expect freed_by(reversals)
-    == [Cash { payment_id: 7, cents: 10 }, Cash { payment_id: 8, cents: 30 }]
 
   history.extend(reversals)
   expect moved(credit(edit lines[0], 40, history)) == [(7, -40)]

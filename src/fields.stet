@@ -15,4 +15,4 @@ pub type Reason = Text where 1 <= it.char_count() <= 2000, "must have 1 to 2000 
 pub const max_lines = 10_000
 
 // For a route that may read or write every line of an invoice.
-pub const many_lines = http.Options { max_body: 20 << 20, cpu: 5s, time_limit: 2m }
+pub const many_lines = http.Options { max_body: 20 << 20, cpu: 5s, time_limit: 10m }

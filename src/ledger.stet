@@ -22,11 +22,18 @@ pub fn apply(
   offers: [Cash],
   credit_id: Id<Credits>? = none,
 ) -> Int {
-  var invoice_lines = lines_of(keeper, edit tx, invoice_id), new = List<Entry>()
-  for cash in offers { new.append(entries.apply(edit invoice_lines, cash)) }
-  post(keeper, edit tx, new, credit_id)
-  new.sum(entry => entry.split.collected_cents)
+  var invoice_lines = lines_of(keeper, edit tx, invoice_id), posted = Posted {}
+  for cash in offers {
+    if invoice_lines.all(line => line.collectible_cents() == 0) { break }
+    posted.add(keeper, edit tx, entries.apply(edit invoice_lines, cash), credit_id)
+  }
+
+  posted.update_totals(keeper, edit tx)
+  posted.cents_by_payment.values().sum()
 }
+
+// How many lines' entries a credit has in memory at once.
+const lines_per_batch = 250
 
 // Carries out a credit whose lines have been saved, and whose `amounts` are by line id. The cash
 // that it frees was sent for this invoice, so the invoice's other lines are offered it first.
@@ -37,21 +44,22 @@ pub fn credit(
   credit_id: Id<Credits>,
   amounts: Map<Int, PositiveCents>,
 ) {
-  line_ids = amounts.keys()
-  histories = tx.all<Entry>("""
-    select line_id, payment_id, collected_cents, fee_cents, share_cents, line_total_cents
-    from {keeper.entries()} where line_id = any({line_ids}) order by id
-    """)
-    .group_by(entry => entry.line_id)
+  named = lines_of(keeper, edit tx, invoice_id).filter(line => amounts.has(line.id))
+  var posted = Posted {}
+  for batch in named.chunks(lines_per_batch) {
+    histories = histories_of(keeper, edit tx, batch.map(line => line.id))
+    var credited = copy batch, reversals = List<Entry>()
+    for edit line in credited {
+      cents = amounts.get(line.id) else panic("the line was chosen for having an amount")
+      reversals.append(entries.credit(edit line, cents, histories.get(line.id) else []))
+    }
 
-  var invoice_lines = lines_of(keeper, edit tx, invoice_id), reversals = List<Entry>()
-  for edit line in invoice_lines {
-    cents = amounts.get(line.id) else continue
-    reversals.append(entries.credit(edit line, cents, histories.get(line.id) else []))
+    posted.add(keeper, edit tx, reversals, credit_id)
   }
 
   // The cash has to leave first, since a line may never have more than it's due.
-  post(keeper, edit tx, reversals, credit_id)
+  posted.update_totals(keeper, edit tx)
+  line_ids = amounts.keys()
   tx.execute("""
     update {keeper.lines()}
     set credited_cents =
@@ -59,7 +67,16 @@ pub fn credit(
     where id = any({line_ids})
     """)
 
-  _ = apply(keeper, edit tx, invoice_id, entries.freed_by(reversals), credit_id)
+  freed = posted.cents_by_payment.map((payment_id, cents) => Cash { payment_id, cents: -cents })
+  _ = apply(keeper, edit tx, invoice_id, freed.sorted_by(cash => cash.payment_id), credit_id)
+}
+
+fn histories_of(keeper: Bookkeeper, edit tx: Tx, line_ids: [Int]) -> Map<Int, List<Entry>> {
+  history = tx.all<Entry>("""
+    select line_id, payment_id, collected_cents, fee_cents, share_cents, line_total_cents
+    from {keeper.entries()} where line_id = any({line_ids}) order by id
+    """)
+  history.group_by(entry => entry.line_id)
 }
 
 // The order decides which line gets an odd cent, so it has to be the same for each payment.
@@ -72,19 +89,28 @@ fn lines_of(keeper: Bookkeeper, edit tx: Tx, invoice_id: Id<Invoices>) -> List<L
 
 data StoredEntry is Row { entry: Entry, credit_id: Id<Credits>? }
 
-// Saves entries, and brings the totals of their lines and payments up to date.
-fn post(keeper: Bookkeeper, edit tx: Tx, new: [Entry], credit_id: Id<Credits>?) {
-  stored = keeper.entries()
-  _ = tx.insert_all(stored, new.map(entry => StoredEntry { entry, credit_id }))
+// What a change's entries have touched so far. There can be one for each line and payment, which is
+// too many to keep, so they're saved as they're made.
+type Posted { line_ids: Set<Int> = Set(), cents_by_payment: Map<Int, Int> = Map() }
 
-  line_ids = Set.of(new.map(entry => entry.line_id)).keys()
+fn Posted.add(edit self, keeper: Bookkeeper, edit tx: Tx, new: [Entry], credit_id: Id<Credits>?) {
+  _ = tx.insert_all(keeper.entries(), new.map(entry => StoredEntry { entry, credit_id }))
+  for entry in new {
+    @line_ids.add(entry.line_id)
+    @cents_by_payment.get_or_insert(entry.payment_id, 0) += entry.split.collected_cents
+  }
+}
+
+fn Posted.update_totals(self, keeper: Bookkeeper, edit tx: Tx) {
+  stored = keeper.entries()
+  line_ids = @line_ids.keys()
   tx.execute("""
     update {keeper.lines()}
     set collected_cents = (select sum(entry.collected_cents) from {stored} where entry.line_id = line.id)
     where id = any({line_ids})
     """)
 
-  payment_ids = Set.of(new.map(entry => entry.payment_id)).keys()
+  payment_ids = @cents_by_payment.keys()
   tx.execute("""
     update {keeper.payments()}
     set unapplied_cents =
