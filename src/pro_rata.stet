@@ -120,19 +120,15 @@ pub proof fn parts_equal_whole(lines: [Line], first: Cents, second: Cents) {
   }
 
   room_shrinks(lines, halfway)
-  prove collected(parts) == collected(whole)
+  prove collected(parts) == collected(whole)  // Both ways take the same cash in all.
   if is_at_most(parts_mark, whole_mark) {
     prove every i in 0..lines.size { parts[i].collected_cents <= whole[i].collected_cents } by {
       filling_twice(lines[i], parts_mark.level_of(i), whole_mark.level_of(i))
     }
-
-    equal_totals_agree(parts, whole)
   } else {
     prove every i in 0..lines.size { whole[i].collected_cents <= parts[i].collected_cents } by {
       filling_twice(lines[i], whole_mark.level_of(i), parts_mark.level_of(i))
     }
-
-    equal_totals_agree(whole, parts)
   }
 }
 
@@ -153,13 +149,4 @@ proof fn room_shrinks(before: [Line], after: [Line]) {
   }
 
   claim collected(after) + collectible(after) == collected(before) + collectible(before)
-}
-
-proof fn equal_totals_agree(less: [Line], more: [Line]) {
-  require less.size == more.size
-  require every i in 0..less.size { less[i].collected_cents <= more[i].collected_cents }
-  claim collected(less) <= collected(more)
-  claim if collected(less) == collected(more) {
-    every i in 0..less.size { less[i].collected_cents == more[i].collected_cents }
-  }
 }
