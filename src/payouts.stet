@@ -48,6 +48,7 @@ pub data Draft {
 
 pub fn draft(earnings: [Earning], brought_forward: Balance) -> Draft {
   claim result.total.share_cents == earnings.sum(earning => releasable_share(earning))
+  claim result.total.share_cents == result.releases.sum(each => each.split.share_cents)
   claim result.payout_cents == max(brought_forward + result.total.share_cents, 0)
   claim result.payout_cents + result.carried_forward_cents
     == brought_forward + result.total.share_cents
