@@ -12,7 +12,11 @@ pub data Line is Row {
 } where credited_cents + collected_cents <= billed_cents
 
 // What the buyer has to pay for the line in all, including what it has paid.
-pub fn Line.due_cents(self) -> Cents { @billed_cents - @credited_cents }
+pub fn Line.due_cents(self) -> Cents {
+  claim result + @credited_cents == @billed_cents
+
+  @billed_cents - @credited_cents
+}
 
 // The most that the line can take from a payment now.
 pub fn Line.collectible_cents(self) -> Cents {

@@ -8,11 +8,12 @@
 import ./lines { Line }
 import ./money { Cents, max_cents }
 
-// The level at which every line is paid. No line is due more cents than there are levels, so one
-// more level gives a line at most one more cent.
-const full = max_cents
+// The level at which every line is paid. Two lines' fractions can differ by as little as one part
+// in max_cents squared, so it takes that many levels to tell which is less paid. A power of two is
+// quick to divide by.
+const full: i128 = 1 << 80
 
-type Level = Int where 0 <= it <= full
+type Level = i128 where 0 <= it <= full
 
 // Where a payment ran out: every line has reached `level`, and the first `ahead` of them the next.
 data Mark { level: Level, ahead: Size } where level < full
@@ -47,7 +48,7 @@ fn find_mark(lines: [Line], cents: Cents) -> Mark {
   goal = min(total_at(lines, 0) + cents, total_at(lines, full))
   prove goal == collected(lines) + min(cents, collectible(lines))
 
-  var low = 0, high = full
+  var low: i128 = 0, high = full
   while high - low > 1 {
     invariant 0 <= low < high <= full
     invariant total_at(lines, low) <= goal <= total_at(lines, high)
@@ -94,7 +95,68 @@ pub fn pay(lines: [Line], cents: Cents) -> List<Line> {
       and (if lines[i].is_held { result[i] == lines[i] })
   }
 
-  fill_to(lines, find_mark(lines, cents))
+  // A line only takes a cent that leaves it less paid than that cent would have left any other
+  // line, or as paid as a later one.
+  claim every i in 0..lines.size {
+    every j in 0..lines.size {
+      if result[i].collected_cents > lines[i].collected_cents and not lines[j].is_held {
+        comes_first(result[i], result[j], wins_ties: i < j)
+      }
+    }
+  }
+
+  mark = find_mark(lines, cents)
+  paid = fill_to(lines, mark)
+  prove every i in 0..lines.size {
+    every j in 0..lines.size {
+      if paid[i].collected_cents > lines[i].collected_cents and not lines[j].is_held {
+        comes_first(paid[i], paid[j], wins_ties: i < j)
+      }
+    }
+  } by {
+    filled_fairly(lines[i], mark.level_of(i), lines[j], mark.level_of(j))
+  }
+
+  paid
+}
+
+// Whether the last cent of `taker` leaves it a smaller fraction paid than one more would `other`.
+pub spec fn comes_first(taker: Line, other: Line, wins_ties: Bool) -> Bool {
+  taken = taker.collected_cents * other.due_cents()
+  passed_over = (other.collected_cents + 1) * taker.due_cents()
+  taken < passed_over or (taken == passed_over and wins_ties)
+}
+
+proof fn filled_fairly(taker: Line, a: Level, other: Line, b: Level) {
+  require filled(taker, a) > taker.collected_cents, not other.is_held, a <= b + 1
+  claim comes_first(
+    Line { ..taker, collected_cents: filled(taker, a) },
+    Line { ..other, collected_cents: filled(other, b) },
+    wins_ties: a > b,
+  )
+
+  levels_tell_apart(
+    filled(taker, a),
+    taker.due_cents(),
+    a,
+    filled(other, b) + 1,
+    other.due_cents(),
+    b,
+  )
+}
+
+// One fraction is at most level `a`, and the other is above level `b`.
+proof fn levels_tell_apart(cents: Int, due: Int, a: Int, other_cents: Int, other_due: Int, b: Int) {
+  require 1 <= due <= max_cents, 0 <= other_due <= max_cents
+  require cents * full <= due * a, other_due * b < other_cents * full
+  claim if a <= b { cents * other_due < other_cents * due }
+  claim if a <= b + 1 { cents * other_due <= other_cents * due }
+
+  mul_monotonic(cents * full, due * a, other_due)
+  mul_monotonic(other_due * b + 1, other_cents * full, due)
+  prove 0 <= due * other_due <= full
+  if a <= b { mul_monotonic(a, b, due * other_due) }
+  if a <= b + 1 { mul_monotonic(a, b + 1, due * other_due) }
 }
 
 // Two part payments leave every line just as one payment of their sum does. That holds from any

@@ -13,6 +13,11 @@ expect pay(unpaid([]), 500).is_empty()
 expect amounts_of(pay(unpaid([100, 100, 100]), 101)) == [34, 34, 33]
 expect amounts_of(pay(unpaid([max_cents - 1, 1]), max_cents - 1)) == [max_cents - 1, 0]
 
+// A cent leaves the larger line less paid, however little larger it is.
+expect amounts_of(pay(unpaid([2_000_000, 2_000_001]), 1)) == [0, 1]
+expect amounts_of(pay(unpaid([max_cents - 1, max_cents]), 1)) == [0, 1]
+expect amounts_of(pay(unpaid([max_cents - 1, max_cents]), 3)) == [1, 2]
+
 test "a held line takes nothing, and catches up first afterward" {
   var lines = unpaid([100, 100])
   lines[0].is_held = true
@@ -35,8 +40,8 @@ fn pay_by_the_cent(lines: [Line], cents: Int) -> List<Line> {
     for i, line in paid {
       if line.is_held or line.collected_cents == line.billed_cents { continue }
       if best is some(at)
-          and (paid[at].collected_cents + 1) * line.billed_cents
-            <= (line.collected_cents + 1) * paid[at].billed_cents {
+          and i128(paid[at].collected_cents + 1) * line.billed_cents
+            <= i128(line.collected_cents + 1) * paid[at].billed_cents {
         continue
       }
 
@@ -64,4 +69,20 @@ test "payments are shared as if they came a cent at a time" (
   var paid = copy lines
   for part in parts { paid = pay(paid, part) }
   expect paid == pay_by_the_cent(lines, parts.sum(part => Int(part)))
+}
+
+// Lines that differ by a few cents in up to a trillion, where fractions are hardest to tell apart.
+test "large lines that are nearly alike are shared as if a cent at a time" (
+  billed: Cents,
+  collected: Cents,
+  samples: List<Sample>,
+  cents: u8,
+) {
+  lines = samples.map(sample => {
+    billed_cents = min(billed + sample.billed, max_cents)
+    collected_cents = min(collected + sample.collected % 4, billed_cents)
+    Line { id: 0, fee_bps: 0, billed_cents, collected_cents, is_held: sample.is_held }
+  })
+
+  expect pay(lines, cents) == pay_by_the_cent(lines, cents)
 }
