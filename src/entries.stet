@@ -1,7 +1,7 @@
 // Entries say which payment's cash went to which line, and how it was split there.
 import sql { Row }
 import ./lines { Line }
-import ./money { Cents, Split }
+import ./money { Cents, Split, fee_of, share_of }
 import ./pro_rata
 
 // An amount of one payment's cash.
@@ -19,6 +19,32 @@ pub spec fn distributed(entries: [Entry]) -> Int {
   entries.sum(entry => entry.split.share_cents + entry.split.fee_cents)
 }
 
+// The shares and the fees that some entries give for one line. Its stored totals are these sums.
+pub spec fn shares_for(entries: [Entry], line_id: Int) -> Int {
+  entries.sum(entry => if entry.line_id == line_id { entry.split.share_cents } else { 0 })
+}
+
+pub spec fn fees_for(entries: [Entry], line_id: Int) -> Int {
+  entries.sum(entry => if entry.line_id == line_id { entry.split.fee_cents } else { 0 })
+}
+
+// The share and the fee of all that the line with this id has collected, or 0 if there's none.
+pub spec fn share_in(lines: [Line], id: Int) -> Int {
+  lines.sum(line => if line.id == id { share_of(line.collected_cents, line.fee_bps) } else { 0 })
+}
+
+pub spec fn fee_in(lines: [Line], id: Int) -> Int {
+  lines.sum(line => if line.id == id { fee_of(line.collected_cents, line.fee_bps) } else { 0 })
+}
+
+// Whether the entry is for the cash that a line took between `before` and `after`, at its own rate.
+pub spec fn Entry.records(self, before: Line, after: Line) -> Bool {
+  @line_id == before.id
+    and after.collected_cents > before.collected_cents
+    and @line_total_cents == after.collected_cents
+    and @split.moves(before.collected_cents, after.collected_cents, before.fee_bps)
+}
+
 // Pays the lines from `cash`, and returns an entry for each line that took any. The rest of the
 // cash stays unapplied.
 pub fn apply(edit lines: List<Line>, cash: Cash) -> List<Entry> {
@@ -30,10 +56,34 @@ pub fn apply(edit lines: List<Line>, cash: Cash) -> List<Entry> {
       and entry.split.fee_cents >= 0
   }
 
+  claim every entry in result {
+    any i in 0..lines.size { entry.records((old lines)[i], lines[i]) }
+  }
+
+  // No line is given another's cash, and none of its own is left out or entered twice.
+  claim every id: Int {
+    shares_for(result, id) == share_in(lines, id) - share_in(old lines, id)
+  }
+
+  claim every id: Int {
+    fees_for(result, id) == fee_in(lines, id) - fee_in(old lines, id)
+  }
+
   paid = pro_rata.pay(lines, cash.cents)
   var entries = List<Entry>()
   for i, line in lines {
     invariant distributed(entries) == pro_rata.collected(paid[..i]) - pro_rata.collected(lines[..i])
+    invariant every entry in entries {
+      any at in 0..i { entry.records(lines[at], paid[at]) }
+    }
+
+    invariant every id: Int {
+      shares_for(entries, id) == share_in(paid[..i], id) - share_in(lines[..i], id)
+    }
+
+    invariant every id: Int {
+      fees_for(entries, id) == fee_in(paid[..i], id) - fee_in(lines[..i], id)
+    }
 
     total = paid[i].collected_cents
     if total > line.collected_cents { entries.push(entry_for(line, cash.payment_id, total)) }
@@ -41,6 +91,33 @@ pub fn apply(edit lines: List<Line>, cash: Cash) -> List<Entry> {
 
   lines = paid
   entries
+}
+
+// Nothing calls this. It proves that the entries of two part payments give each line the same share
+// and fee as those of one payment of their sum. The lines end up alike too, so that holds for any
+// number of parts.
+pub fn parts_are_entered_as_whole(
+  lines: [Line],
+  first: Cash,
+  second: Cash,
+  whole: Cash,
+) -> ProofOnly<Bool> {
+  require first.cents + second.cents == whole.cents
+  claim result
+
+  var by_parts = copy lines, at_once = copy lines
+  first_entries = apply(edit by_parts, first)
+  second_entries = apply(edit by_parts, second)
+  whole_entries = apply(edit at_once, whole)
+  proof pro_rata.parts_equal_whole(lines, first.cents, second.cents)
+  proof_only(
+    by_parts == at_once and every id: Int {
+      shares_for(first_entries, id) + shares_for(second_entries, id)
+          == shares_for(whole_entries, id)
+        and fees_for(first_entries, id) + fees_for(second_entries, id)
+          == fees_for(whole_entries, id)
+    }
+  )
 }
 
 fn entry_for(line: Line, payment_id: Int, new_total: Cents) -> Entry {

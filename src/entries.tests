@@ -2,6 +2,18 @@ fn moved(entries: [Entry]) -> List<(Int, Int)> {
   entries.map(entry => (entry.payment_id, entry.split.collected_cents))
 }
 
+test "each line that takes cash gets an entry at its own rate" {
+  var lines: List<Line> = [
+    Line { id: 4, fee_bps: 2000, billed_cents: 100, is_held: true },
+    Line { id: 5, fee_bps: 1000, billed_cents: 300, collected_cents: 30 },
+    Line { id: 6, fee_bps: 5000, billed_cents: 100, collected_cents: 10 },
+  ]
+
+  entries = apply(edit lines, Cash { payment_id: 7, cents: 80 })
+  expect entries.map(entry => (entry.line_id, entry.split.fee_cents, entry.split.share_cents))
+    == [(5, 6, 54), (6, 10, 10)]
+}
+
 test "a credit cancels what's unpaid, and then gives back the newest cash" {
   var lines: List<Line> = [Line { id: 1, fee_bps: 1500, billed_cents: 100 }]
   var history = apply(edit lines, Cash { payment_id: 7, cents: 50 })

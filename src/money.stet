@@ -19,8 +19,19 @@ pub fn fee_on(collected: Cents, rate: FeeRate) -> Cents {
   collected * rate / 10_000
 }
 
+// What claims mean by the fee and the publisher's share on a line's total.
+pub spec fn fee_of(collected: Int, rate: Int) -> Int { collected * rate / 10_000 }
+pub spec fn share_of(collected: Int, rate: Int) -> Int { collected - fee_of(collected, rate) }
+
 // Some collected cash, and who it went to. All three are negative if a credit took it back.
 pub data Split is Json, Row { collected_cents: Int, fee_cents: Int, share_cents: Int }
+
+// Whether this is just the cash, fee and share that take a line's total from `before` to `after`.
+pub spec fn Split.moves(self, before: Int, after: Int, rate: Int) -> Bool {
+  @collected_cents == after - before
+    and @fee_cents == fee_of(after, rate) - fee_of(before, rate)
+    and @share_cents == share_of(after, rate) - share_of(before, rate)
+}
 
 // Splits the cash that takes a line's collected total from `before` to `after`. The fee is worked
 // out on each total, and not on the difference, so rounding can't build up over part payments.
