@@ -27,9 +27,21 @@ pub spec fn releasable_share(earning: Earning) -> Int {
   if earning.is_held { min(unstated_share(earning), 0) } else { unstated_share(earning) }
 }
 
+// How much of the line's cash should be on statements once the next one is closed.
+pub spec fn stated_next(earning: Earning) -> Int {
+  has_new_cash = earning.collected_cents > earning.stated_cents
+  if earning.is_held and has_new_cash { earning.stated_cents } else { earning.collected_cents }
+}
+
+// The cash that some releases have for one line. That's what is added to its `stated_cents`.
+pub spec fn released_for(releases: [Release], line_id: Int) -> Int {
+  releases.sum(each => if each.line_id == line_id { each.split.collected_cents } else { 0 })
+}
+
 fn release(earning: Earning) -> Release {
   claim result.line_id == earning.line_id
   claim result.split.share_cents == releasable_share(earning)
+  claim result.split.moves(earning.stated_cents, stated_next(earning), earning.fee_bps)
 
   Earning { line_id, fee_bps, collected_cents, stated_cents, is_held } = earning
   new_total = if is_held { min(stated_cents, collected_cents) } else { collected_cents }
@@ -49,6 +61,8 @@ pub data Draft {
 pub fn draft(earnings: [Earning], brought_forward: Balance) -> Draft {
   claim result.total.share_cents == earnings.sum(earning => releasable_share(earning))
   claim result.total.share_cents == result.releases.sum(each => each.split.share_cents)
+  claim result.total.fee_cents == result.releases.sum(each => each.split.fee_cents)
+  claim result.total.collected_cents == result.releases.sum(each => each.split.collected_cents)
   claim result.payout_cents == max(brought_forward + result.total.share_cents, 0)
   claim result.payout_cents + result.carried_forward_cents
     == brought_forward + result.total.share_cents
@@ -57,6 +71,27 @@ pub fn draft(earnings: [Earning], brought_forward: Balance) -> Draft {
   // less what it owes back.
   claim result.payout_cents == 0
     or result.payout_cents <= brought_forward + earnings.sum(earning => unstated_share(earning))
+
+  // Each release is one line's own cash, at its own rate. It never takes that line's statements
+  // past what it has collected, and for a held line it only takes back.
+  claim every each in result.releases {
+    any earning in earnings {
+      each.line_id == earning.line_id
+        and each.split.moves(earning.stated_cents, stated_next(earning), earning.fee_bps)
+        and earning.stated_cents + each.split.collected_cents <= earning.collected_cents
+        and (if earning.is_held { each.split.collected_cents < 0 })
+    }
+  }
+
+  // No line is left out or listed twice, so the next statement won't have the same cents.
+  claim every id: Int {
+    released_for(result.releases, id) == earnings.sum(earning => {
+      if earning.line_id == id { stated_next(earning) - earning.stated_cents } else { 0 }
+    })
+  }
+
+  claim result.releases.is_empty()
+    == earnings.all(earning => stated_next(earning) == earning.stated_cents)
 
   releases = earnings.map(earning => release(earning))
   total = Split {
