@@ -125,11 +125,43 @@ fn entry_for(line: Line, payment_id: Int, new_total: Cents) -> Entry {
   Entry { line_id: line.id, payment_id, split, line_total_cents: new_total }
 }
 
+// What the line had collected before this entry.
+fn Entry.began_at(self) -> Int { @line_total_cents - @split.collected_cents }
+
+// Whether `history` could be all of the line's entries, oldest first. Each begins where the last
+// ended, and cash only ever went back from a line that was then paid in full.
+pub fn is_history_of(history: [Entry], line: Line) -> Bool {
+  total_after(history, history.size) == line.collected_cents and every at, entry in history {
+    entry.began_at() == total_after(history, at)
+      and (entry.split.collected_cents > 0 or entry.line_total_cents >= line.due_cents())
+  }
+}
+
+fn total_after(history: [Entry], count: Size) -> Cents {
+  if count == 0 { 0 } else { history[count - 1].line_total_cents }
+}
+
+// Number a line's cents in the order that they came. This is how many of those above `low` and up
+// to `high` came from one payment.
+pub spec fn brought_by(history: [Entry], payment_id: Int, low: Int, high: Int) -> Int {
+  history.sum(entry => {
+    began_at = entry.line_total_cents - entry.split.collected_cents
+    overlap = max(min(entry.line_total_cents, high) - max(began_at, low), 0)
+    if entry.payment_id == payment_id { overlap } else { 0 }
+  })
+}
+
+// The cash that some entries take from one payment, less what they give back to it.
+pub spec fn taken_from(entries: [Entry], payment_id: Int) -> Int {
+  entries.sum(entry => if entry.payment_id == payment_id { entry.split.collected_cents } else { 0 })
+}
+
 // Lowers what's due on a line, and returns the entries that give back whatever it has collected
 // beyond that. `history` is all of the line's entries, oldest first. The newest cash goes back
 // first, so each payment gets back the very fee and share that it brought.
 pub fn credit(edit line: Line, cents: Cents, history: [Entry]) -> List<Entry> {
   require cents <= line.due_cents()
+  require is_history_of(history, line)
   claim line == Line {
     ..old line,
     credited_cents: old line.credited_cents + cents,
@@ -141,18 +173,44 @@ pub fn credit(edit line: Line, cents: Cents, history: [Entry]) -> List<Entry> {
     entry.line_id == line.id and entry.split.share_cents <= 0 and entry.split.fee_cents <= 0
   }
 
+  claim every entry in result {
+    entry.split.collected_cents < 0
+      and entry.split.moves(
+        entry.line_total_cents - entry.split.collected_cents,
+        entry.line_total_cents,
+        line.fee_bps,
+      )
+  }
+
+  claim shares_for(result, line.id)
+    == share_of(line.collected_cents, line.fee_bps)
+      - share_of(old line.collected_cents, line.fee_bps)
+
+  // Each payment gets back just the cents that it brought above the line's new total.
+  claim every id: Int {
+    taken_from(result, id)
+      == -brought_by(history, id, line.collected_cents, old line.collected_cents)
+  }
+
   kept = min(line.collected_cents, line.due_cents() - cents)
   var entries = List<Entry>()
-  for earlier in reverse history {
+  spec start = line
+  for at, earlier in reverse history {
+    invariant line == Line { ..start, collected_cents: line.collected_cents }
+    invariant line.collected_cents
+      == max(kept, min(total_after(history, at), start.collected_cents))
+    invariant every id: Int {
+      taken_from(entries, id) == -brought_by(history[at..], id, kept, start.collected_cents)
+    }
+
     // An entry that was itself a reversal, or has been reversed, began at or above today's total.
-    began_at = max(earlier.line_total_cents - earlier.split.collected_cents, kept)
+    began_at = max(earlier.began_at(), kept)
     if began_at < line.collected_cents {
       entries.push(entry_for(line, earlier.payment_id, began_at))
       line.collected_cents = began_at
     }
   }
 
-  if line.collected_cents != kept { panic("a line's history accounts for all of its cash") }
   line.credited_cents += cents
   entries
 }

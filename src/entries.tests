@@ -27,6 +27,16 @@ test "a credit cancels what's unpaid, and then gives back the newest cash" {
   expect moved(credit(edit lines[0], 40, history)) == [(7, -40)]
 }
 
+test "a history with an entry missing or out of order isn't the line's" {
+  var lines: List<Line> = [Line { id: 1, fee_bps: 1500, billed_cents: 100 }]
+  first = apply(edit lines, Cash { payment_id: 7, cents: 50 })
+  second = apply(edit lines, Cash { payment_id: 8, cents: 30 })
+  expect is_history_of(first + second, lines[0])
+  for history in [first, second, second + first, first + second + second] {
+    expect not is_history_of(history, lines[0])
+  }
+}
+
 type Payer = Int where 1 <= it <= 3
 type Step = pay(Payer, u8) | credit(u8)
 
@@ -41,6 +51,12 @@ test "crediting a line in full undoes each payment's fee and share" (steps: List
         credit(edit lines[0], allowed, history)
       }
     })
+
+    expect is_history_of(history, lines[0])
+    for payer in 1..=3 {
+      own = history.filter(entry => entry.payment_id == payer)
+      expect own.sum(entry => entry.split.collected_cents) >= 0
+    }
   }
 
   rest = lines[0].due_cents()
