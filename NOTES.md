@@ -27,7 +27,7 @@ SPEC.md is a short brief. Each of these has the answer that the program gives to
 - A payment's cash only goes to its own buyer's invoices.
 - A line is held until every dispute that names it is resolved. Resolving one offers the invoice the unapplied cash of the payments that named that invoice, oldest first. Any other unapplied cash waits for staff.
 - A credit cancels a line's unpaid part first, and then takes back its newest cash. That cash is offered to the invoice's other undisputed lines, and the rest is its payment's unapplied cash again.
-- A campaign's credit is spread in proportion to what's left to credit on its lines. No line is credited more than it was billed.
+- A campaign's credit is spread in proportion to what's left to credit on its lines. An odd cent goes to the line that rounding down cost the most, and in a tie to the earlier. No line is credited more than it was billed.
 - A held line can be credited, and that comes off the next statement in spite of the hold.
 - A statement has everything up to the moment that staff close it, and no period. It's refused if no line has anything new. One that comes to less than nothing pays 0, and carries the rest forward.
 - A publisher sees the buyer, the number and the due date of an invoice that has its lines, and none of that invoice's other amounts. Another publisher's records get 404.

@@ -97,6 +97,19 @@ fn too_large() -> error.Error {
 }
 
 fn check_named(creditable: [Creditable], named: [CreditLine]) -> List<CreditLine> {
+  claim if succeeds { result == named }
+  claim if succeeds {
+    every i in 0..named.size {
+      every j in 0..i { named[j].line_id != named[i].line_id }
+    }
+  }
+
+  claim if succeeds {
+    every part in named {
+      any line in creditable { line.id == part.line_id and part.cents <= line.due_cents }
+    }
+  }
+
   if Set.of(named.map(part => part.line_id)).size != named.size {
     fail error.bad_request("A credit can only name a line once.")
   }
@@ -112,23 +125,76 @@ fn check_named(creditable: [Creditable], named: [CreditLine]) -> List<CreditLine
 
 type Amount = Decimal(2)
 
+spec fn left_to_credit(creditable: [Creditable], campaign: Str) -> Int {
+  creditable.sum(line => if line.campaign == campaign { line.due_cents } else { 0 })
+}
+
+// Whether `part` is for this line, and less than a cent from its exact proportion of `cents`.
+spec fn is_fair(part: CreditLine, line: Creditable, cents: Int, left: Int) -> Bool {
+  part.line_id == line.id
+    and (part.cents - 1) * left < cents * line.due_cents < (part.cents + 1) * left
+}
+
+spec fn credited_to(parts: [CreditLine], id: Int) -> Int {
+  parts.sum(part => if part.line_id == id { part.cents } else { 0 })
+}
+
+spec fn due_on(lines: [Creditable], id: Int) -> Int {
+  lines.sum(line => if line.id == id { line.due_cents } else { 0 })
+}
+
 // Shares `cents` among a campaign's lines, in proportion to what's left to credit on each.
 fn spread(creditable: [Creditable], campaign: Str, cents: PositiveCents) -> List<CreditLine> {
+  spec left = left_to_credit(creditable, campaign)
+  claim succeeds == (cents <= left)
+  claim if succeeds { result.sum(part => part.cents) == cents }
+  claim if succeeds {
+    every id: Int { credited_to(result, id) <= due_on(creditable, id) }
+  }
+
+  claim if succeeds {
+    every part in result {
+      any line in creditable {
+        line.campaign == campaign and is_fair(part, line, cents, left)
+      }
+    }
+  }
+
   named = creditable.filter(line => line.campaign == campaign)
   if named.is_empty() { fail invoices.unknown_campaign() }
 
   weights = named.map(line => Int(line.due_cents))
   if cents > weights.sum() { fail too_large() }
   shares = Amount.units(cents).split_by_weights(weights) else panic("some weight is positive")
+  prove weights.sum() == left
+  prove every i in 0..named.size {
+    (shares[i].units - 1) * left < cents * named[i].due_cents < (shares[i].units + 1) * left
+  }
+
+  prove every i in 0..named.size { 0 <= shares[i].units <= named[i].due_cents } by {
+    share_fits(shares[i].units, named[i].due_cents, cents, left)
+  }
 
   var parts = List<CreditLine>()
   for i, share in shares {
+    invariant parts.sum(part => part.cents) == shares[..i].sum(each => each.units)
+    invariant every id: Int { credited_to(parts, id) <= due_on(named[..i], id) }
+    invariant every part in parts {
+      any line in named { is_fair(part, line, cents, left) }
+    }
+
     if share.units > 0 {
       parts.push(CreditLine { line_id: named[i].id, cents: share.units })
     }
   }
 
+  prove every id: Int { due_on(named, id) <= due_on(creditable, id) }
   parts
+}
+
+proof fn share_fits(share: Int, due: Int, cents: Int, left: Int) {
+  require 0 <= due, 0 < cents <= left, (share - 1) * left < cents * due < (share + 1) * left
+  claim 0 <= share <= due
 }
 
 data CreditFilter is http.Query { invoice_id: Int? = none }
