@@ -52,6 +52,10 @@ pub fn sign_in_to(publisher: Int, name: Str) -> TestClient {
   add_account(name, body.finish())
 }
 
+pub fn set_fee(publisher: Int, fee_bps: Int) -> Reply {
+  admin().put("/publishers/{publisher}/fee", json.object().put("fee_bps", fee_bps).finish())
+}
+
 pub fn add_buyer(name: Str) -> Int {
   created(admin().post("/buyers", json.object().put("name", name).finish()))
 }
