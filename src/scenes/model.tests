@@ -1,6 +1,8 @@
 // Compares the server with a plain model, which moves one cent at a time and remembers whose
 // payment each came from. It's written from SPEC.md and NOTES.md, and calls none of the program.
+import json
 import keys
+import random
 import server/scenarios { Reply }
 import ./exchange { add_buyer, add_invoice, add_publisher, admin, column, created, with_server }
 
@@ -24,8 +26,11 @@ data ModelLine {
 
 fn ModelLine.share_of(self, cents: Int) -> Int { cents - cents * @fee_bps / 10_000 }
 
-data ModelPayment { buyer: Int, invoice: Int?, unapplied: Int }
+data ModelPayment { buyer: Int, invoice: Int?, cents: Int, unapplied: Int }
 data ModelDispute { invoice: Int, lines: List<Int>, is_open: Bool = true }
+
+// Each of `lines` is a line's id, and its cash, fee and share.
+data ModelStatement { publisher: Int, lines: List<List<Int>>, payout: Int, carried_forward: Int }
 
 data Model {
   fee_bps: [Int; 2] = [3333, 1250],
@@ -33,7 +38,11 @@ data Model {
   lines: List<ModelLine> = [],
   payments: List<ModelPayment> = [],
   disputes: List<ModelDispute> = [],
-  paid: [Int; 2] = [0, 0],
+  statements: List<ModelStatement> = [],
+}
+
+fn Model.paid(self, publisher: Int) -> Int {
+  @statements.filter(each => each.publisher == publisher).sum(each => each.payout)
 }
 
 fn positions<T>(items: [T], is_wanted: fn(T) -> Bool) -> List<Int> {
@@ -97,22 +106,25 @@ fn Model.spread(self, lines: [Int], cents: Int) -> List<(Int, Int)> {
 
 // Returns the payout, or none if there's nothing to state.
 fn Model.close(edit self, publisher: Int) -> Int? {
-  var is_new = false, released = 0
+  var lines = List<List<Int>>(), released = 0
   for i in 0..@lines.size {
     is_held = @is_held(i)
     edit line = @lines[i]
     if line.publisher != publisher { continue }
     if line.cents.size < line.stated or (line.cents.size > line.stated and not is_held) {
+      cash = line.cents.size - line.stated
+      share = line.share_of(line.cents.size) - line.share_of(line.stated)
+      lines.push([i + 1, cash, cash - share, share])
       line.stated = line.cents.size
-      is_new = true
     }
 
     released += line.share_of(line.stated)
   }
 
-  if not is_new { return none }
-  payout = max(released - @paid[publisher], 0)
-  @paid[publisher] += payout
+  if lines.is_empty() { return none }
+  owed = released - @paid(publisher)
+  payout = max(owed, 0)
+  @statements.push(ModelStatement { publisher, lines, payout, carried_forward: owed - payout })
   payout
 }
 
@@ -167,10 +179,10 @@ fn Model.act(edit self, action: Action, reference: Str) {
     :pay(pick, cents) => {
       invoice = pick % @buyers.size
       buyer = @buyers[invoice]
-      @try_payment(ModelPayment { buyer, invoice, unapplied: cents }, reference)
+      @try_payment(ModelPayment { buyer, invoice, cents, unapplied: cents }, reference)
     }
     :pay_on_account(buyer, cents) => {
-      @try_payment(ModelPayment { buyer, invoice: none, unapplied: cents }, reference)
+      @try_payment(ModelPayment { buyer, invoice: none, cents, unapplied: cents }, reference)
     }
     :apply(pick, invoice, cents) => {
       waiting = positions(@payments, each => each.unapplied > 0)
@@ -199,11 +211,11 @@ fn Model.act(edit self, action: Action, reference: Str) {
 fn expect_refusal(reply: Reply, refusal: Str) { expect exchange.refusal(reply) == refusal }
 
 fn Model.try_payment(edit self, payment: ModelPayment, reference: Str) {
-  ModelPayment { buyer, invoice, unapplied } = payment
-  reply = exchange.send_payment(buyer + 1, invoice.map(at => at + 1), reference, unapplied)
+  ModelPayment { buyer, invoice, cents, .. } = payment
+  reply = exchange.send_payment(buyer + 1, invoice.map(at => at + 1), reference, cents)
   @payments.push(payment)
   expect created(reply) == @payments.size
-  if invoice is some(at) { _ = @offer(@payments.size - 1, at, unapplied) }
+  if invoice is some(at) { _ = @offer(@payments.size - 1, at, cents) }
 }
 
 fn Model.try_application(edit self, payment: Int, invoice: Int, cents: Amount?, key: Str) {
@@ -282,6 +294,22 @@ fn Model.try_campaign_credit(
 
 // ## Comparing
 
+// Returns some fields of each item of a list, with a Bool as 0 or 1. Its pages are short, so that
+// one which loses or repeats an item is noticed too.
+fn rows(path: Str, fields: [Str]) -> List<List<Int>> {
+  var found = List<List<Int>>(), after = ""
+  loop {
+    page = json.parse(admin().get("{path}?limit=5&after={after}").body)
+    for item in page.at("items").items() {
+      found.push(fields.map(name => item.at(name).as_int() else Int(item.at(name).bool())))
+    }
+
+    after = page.at("next").opt_text() else return found
+  }
+}
+
+fn ModelLine.uncollected(self) -> Int { @share_of(@due) - @share_of(@cents.size) }
+
 fn Model.balance(self, publisher: Int) -> List<Int> {
   var earned = 0, collected = 0, held = 0
   for i, line in @lines {
@@ -293,7 +321,7 @@ fn Model.balance(self, publisher: Int) -> List<Int> {
     }
   }
 
-  paid = @paid[publisher]
+  paid = @paid(publisher)
   [earned, earned - collected, held, collected - held - paid, paid]
 }
 
@@ -304,6 +332,80 @@ fn Model.compare_cash(self) {
   }
 
   expect column("/payments", "unapplied_cents") == @payments.map(each => each.unapplied)
+}
+
+// Each payment has on each line just the cents that the model has, with their fee and share.
+fn Model.compare_entries(self) {
+  entries = rows("/entries", ["line_id", "payment_id", "collected_cents", "share_cents"])
+  for at, line in @lines {
+    for payment in 0..@payments.size {
+      own = entries.filter(entry => entry[0] == at + 1 and entry[1] == payment + 1)
+      cents = positions(line.cents, each => each == payment)
+      expect own.sum(entry => entry[2]) == cents.size
+      expect own.sum(entry => entry[3]) == cents.sum(i => line.share_of(i + 1) - line.share_of(i))
+    }
+  }
+}
+
+fn Model.compare_publisher(self, publisher: Int) {
+  expect exchange.balance(publisher + 1) == @balance(publisher)
+
+  path = "/publishers/{publisher + 1}"
+  waiting = positions(@lines, line => line.publisher == publisher and line.uncollected() > 0)
+  expect rows("{path}/uncollected", ["line_id", "earned_cents", "uncollected_cents", "is_held"])
+    == waiting.map(at => {
+      line = @lines[at]
+      row: List<Int> = [at + 1, line.share_of(line.due), line.uncollected(), Int(@is_held(at))]
+      row
+    })
+
+  // These are read long after they were closed, so they also show that none has changed.
+  statements = @statements.filter(each => each.publisher == publisher)
+  split = ["collected_cents", "fee_cents", "share_cents"]
+  totals = rows(
+    "{path}/statements",
+    ["number"] + split + ["brought_forward_cents", "payout_cents", "carried_forward_cents"],
+  )
+  expect totals.size == statements.size
+  for i, each in statements {
+    expect rows("{path}/statements/{i + 1}/lines", ["line_id"] + split) == each.lines
+    sums = [1, 2, 3].map(field => each.lines.sum(line => line[field]))
+    brought_forward = if i == 0 { 0 } else { statements[i - 1].carried_forward }
+    expect totals[i] == [i + 1] + sums + [brought_forward, each.payout, each.carried_forward]
+  }
+}
+
+fn Model.compare_unpaid_invoices(self) {
+  var unpaid = List<List<Int>>()
+  for invoice, buyer in @buyers {
+    lines = @lines.filter(line => line.invoice == invoice)
+    cents = lines.sum(line => line.due - line.cents.size)
+    if cents == 0 { continue }
+    held_up = lines.sum(line => line.uncollected())
+    disputed = @lines_of(invoice).filter(at => @is_held(at)).sum(at => @lines[at].uncollected())
+    waiting = Set.of(lines.filter(line => line.uncollected() > 0).map(line => line.publisher))
+    unpaid.push([held_up, invoice + 1, buyer + 1, cents, disputed, waiting.size])
+  }
+
+  fields = [
+    "held_up_cents", "invoice_id", "buyer_id", "unpaid_cents", "disputed_cents",
+    "publishers_waiting",
+  ]
+  expect rows("/reports/unpaid-invoices", fields) == unpaid.sorted().reversed()
+}
+
+fn Model.compare_reports(self) {
+  @compare_entries()
+  for publisher in 0..2 { @compare_publisher(publisher) }
+  @compare_unpaid_invoices()
+
+  cash = admin().get("/reports/cash")
+  expect cash.int_at("received_cents")
+    == cash.int_at("share_cents") + cash.int_at("fee_cents") + cash.int_at("unapplied_cents")
+  expect cash.int_at("received_cents") == @payments.sum(each => each.cents)
+  expect cash.int_at("unapplied_cents") == @payments.sum(each => each.unapplied)
+  expect cash.int_at("share_cents") == @lines.sum(line => line.share_of(line.cents.size))
+  expect cash.int_at("paid_out_cents") == @statements.sum(each => each.payout)
 }
 
 // Every run starts with two invoices of one buyer, and one of the other.
@@ -322,15 +424,10 @@ fn compare(actions: [Action]) {
     for i, action in actions {
       model.act(action, "step {i}")
       model.compare_cash()
+      if i % 6 == 5 { model.compare_reports() }
     }
 
-    for publisher in 0..2 {
-      expect exchange.balance(publisher + 1) == model.balance(publisher)
-    }
-
-    cash = admin().get("/reports/cash")
-    expect cash.int_at("received_cents")
-      == cash.int_at("share_cents") + cash.int_at("fee_cents") + cash.int_at("unapplied_cents")
+    model.compare_reports()
   })
 }
 
@@ -338,6 +435,36 @@ type Actions = List<Action> where it.size <= 24
 
 test "the server agrees with the model" (actions: Actions) {
   set_time_limit(5m)
+  compare(actions)
+}
+
+// Generated lists are mostly short, and lean to small numbers. These runs are long and even, with
+// enough cash to pay lines off.
+fn draw_action(edit rng: random.Rng) -> Action {
+  (pick, other) = (rng.below(12), rng.below(12))
+  (cents, few_cents) = (rng.between(1, 90), rng.between(1, 20))
+  party = rng.below(2)
+  campaign = Campaign.all[rng.below(2)]
+  match rng.below(16) {
+    0 => :invoice(party, [(0, campaign, cents), (1, :spring, few_cents)], rng.chance(0.3))
+    1 => :set_fee(party, rng.between(0, 10_000))
+    2 => :pay_on_account(party, cents)
+    3 => :apply(pick, other, none)
+    4 => :apply(pick, other, few_cents)
+    5 => :dispute(pick, [campaign], [])
+    6 => :dispute(pick, [], [other, rng.below(12)])
+    7 | 8 => :resolve(pick)
+    9 => :credit(pick, [(other, few_cents), (rng.below(12), rng.between(1, 20))])
+    10 => :credit_campaign(pick, campaign, few_cents)
+    11 | 12 => :close(party)
+    else => :pay(pick, cents)
+  }
+}
+
+test "the server agrees with the model over a long run" (seed: u64) {
+  set_time_limit(5m)
+  var rng = random.new(seed), actions = List<Action>()
+  for _ in 0..36 { actions.push(draw_action(edit rng)) }
   compare(actions)
 }
 
