@@ -8,6 +8,7 @@ SPEC.md is a short brief. Each of these has the answer that the program gives to
 - **What does a dispute hold?** Both new cash and cash that's collected but isn't on a statement yet. It doesn't take back what a statement has already released.
 - **What is the fee?** A rate for each publisher, charged on collected cash only, and rounded down on each line.
 - **Can cash leave again?** No. The spec gives a collected cent three places to go, so there are no refunds, and a payment that bounces or was mistyped can't be reversed.
+- **What may a publisher work out about a shared invoice?** It's shown none of the others' amounts. But its own lines are paid in proportion, so they tell it roughly what fraction of the invoice is paid, and a jump can hint at another's dispute or credit. Ids count up across the exchange, so the gaps between its line ids tell it how many lines others have.
 - **Is there more than one currency, or any tax?** No. Every amount is whole cents of one currency.
 
 ## Rules that must always hold
