@@ -276,5 +276,17 @@ pub Migrations is db.Schema {
         insert into books values (1)
         """,
     ),
+    db_rules.on_delete("payment_is_kept", "payment", "false"),
+    db_rules.on_delete("line_is_kept", "line", "false"),
+    // now() is when the transaction began, so only the one that closes a statement can add to it.
+    db_rules.on_insert(
+      "closed_statement_gains_no_line",
+      "statement_line",
+      """
+        now() = (
+          select closed_at from statement
+          where publisher_id = new.publisher_id and number = new.number)
+        """,
+    ),
   ]
 }

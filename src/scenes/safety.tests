@@ -97,3 +97,37 @@ test "the database refuses a write that would break a rule" {
     for (write, rule) in cases { expect refusal_of(write).contains(rule) }
   })
 }
+
+test "the database refuses to lose a record, or to add to a closed statement" {
+  with_server(() => {
+    ads = small_exchange()
+    _ = exchange.add_invoice(ads.buyer, "INV-2", [(ads.news, "fall", 50)])
+    _ = created(pay(ads, "wire 1", 1000))
+    _ = created(exchange.send_payment(ads.buyer, none, "wire 2", 500))
+    expect close(ads.news).status() == 201
+
+    // Each of these leaves every total adding up.
+    cases: List<(Sql, Str)> = [
+      ("delete from payment where id = 2", "payment_is_kept"),
+      ("delete from line where id = 4", "line_is_kept"),
+      (
+        """
+          with removed as (delete from entry where line_id = 2),
+            freed as (update payment set unapplied_cents = 300 where id = 1)
+          update line set collected_cents = 0 where id = 2
+          """,
+        "entry_is_kept",
+      ),
+      (
+        """
+          with removed as (delete from statement_line), gone as (delete from statement)
+          update line set stated_cents = 0
+          """,
+        "statement_line_is_kept",
+      ),
+      ("insert into statement_line values (1, 1, 4, 0, 0, 0)", "closed_statement_gains_no_line"),
+    ]
+
+    for (write, rule) in cases { expect refusal_of(write).contains(rule) }
+  })
+}
