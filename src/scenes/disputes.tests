@@ -33,6 +33,18 @@ test "cash that waited for a dispute is applied when it's resolved" {
   })
 }
 
+test "resolving a dispute applies the oldest waiting cash, and none that named no invoice" {
+  with_server(() => {
+    ads = small_exchange()
+    _ = created(exchange.send_payment(ads.buyer, none, "on account", 50))
+    id = created(dispute(ads.invoice, "D-1", campaigns: ["summer"]))
+    _ = created(pay(ads, "wire 1", 970))
+    _ = created(pay(ads, "wire 2", 80))
+    expect resolve(id).status() == 200
+    expect column("/payments", "unapplied_cents") == [50, 0, 50]
+  })
+}
+
 test "a line that two disputes name is held until both are resolved" {
   with_server(() => {
     ads = small_exchange()

@@ -1,7 +1,7 @@
 import keys
 import server/scenarios
 import ./exchange {
-  add_buyer, add_invoice, add_publisher, admin, column, refusal, send_invoice, with_server,
+  add_buyer, add_invoice, add_publisher, admin, column, created, refusal, send_invoice, with_server,
 }
 
 with scenarios, Keys, keys.KeyChecks = exchange.test_keys()
@@ -35,5 +35,23 @@ test "a bad invoice is refused whole" {
 
     _ = add_invoice(buyer, "A", [good])
     expect refusal(send_invoice(buyer, "A", [good])) == "409 number_taken"
+  })
+}
+
+test "a reference only has to be new for its buyer or its invoice, and is compared exactly" {
+  with_server(() => {
+    news = add_publisher("Daily News")
+    for name in ["Acme", "ACME"] {
+      buyer = add_buyer(name)
+      invoice = add_invoice(buyer, name, [(news, "spring", 600)])
+      for reference in ["ref 1", "REF 1"] {
+        _ = created(exchange.send_payment(buyer, invoice, reference, 10))
+        _ = created(exchange.credit_campaign(invoice, reference, "spring", 5))
+        _ = created(exchange.dispute(invoice, reference, campaigns: ["spring"]))
+      }
+    }
+
+    expect refusal(admin().post("/buyers", `{"name":"Acme"}`)) == "409 name_taken"
+    expect refusal(exchange.credit_campaign(1, "ref 2", "Spring", 5)) == "422 unknown_campaign"
   })
 }

@@ -29,6 +29,16 @@ test "unpaid invoices are ranked by the publishers' money that they hold up" {
   })
 }
 
+test "a publisher whose share of an unpaid line is nothing isn't waiting" {
+  with_server(() => {
+    (buyer, news) = (exchange.add_buyer("Acme"), add_publisher("Daily News"))
+    house = add_publisher("House ads", fee_bps: 10_000)
+    _ = add_invoice(buyer, "INV-1", [(news, "fall", 100), (house, "fall", 100)])
+    expect column("/reports/unpaid-invoices", "publishers_waiting") == [1]
+    expect column("/publishers/{house}/uncollected", "line_id").is_empty()
+  })
+}
+
 test "the cash report accounts for every cent received" {
   with_server(() => {
     ads = small_exchange()

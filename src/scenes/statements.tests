@@ -81,3 +81,16 @@ test "statements that are closed at once, beside a payment, pay each cent once" 
     expect column(path, "payout_cents").sum() == 560
   })
 }
+
+test "a statement that's closed again with the same key doesn't release newer cash" {
+  with_server(() => {
+    ads = small_exchange()
+    path = "/publishers/{ads.news}/statements"
+    clerk = admin().with_header("idempotency-key", "march")
+    _ = created(pay(ads, "wire 1", 500))
+    first = clerk.post(path, "")
+    _ = created(pay(ads, "wire 2", 500))
+    expect clerk.post(path, "").body == first.body
+    expect column(path, "payout_cents") == [280]
+  })
+}
