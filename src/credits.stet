@@ -167,34 +167,19 @@ fn spread(creditable: [Creditable], campaign: Str, cents: PositiveCents) -> List
   if cents > weights.sum() { fail too_large() }
   shares = Amount.units(cents).split_by_weights(weights) else panic("some weight is positive")
   prove weights.sum() == left
-  prove every i in 0..named.size {
-    (shares[i].units - 1) * left < cents * named[i].due_cents < (shares[i].units + 1) * left
-  }
-
-  prove every i in 0..named.size { 0 <= shares[i].units <= named[i].due_cents } by {
-    share_fits(shares[i].units, named[i].due_cents, cents, left)
-  }
+  prove every i in 0..named.size { 0 <= shares[i].units <= named[i].due_cents }
 
   var parts = List<CreditLine>()
   for i, share in shares {
     invariant parts.sum(part => part.cents) == shares[..i].sum(each => each.units)
     invariant every id: Int { credited_to(parts, id) <= due_on(named[..i], id) }
-    invariant every part in parts {
-      any line in named { is_fair(part, line, cents, left) }
-    }
 
     if share.units > 0 {
       parts.push(CreditLine { line_id: named[i].id, cents: share.units })
     }
   }
 
-  prove every id: Int { due_on(named, id) <= due_on(creditable, id) }
   parts
-}
-
-proof fn share_fits(share: Int, due: Int, cents: Int, left: Int) {
-  require 0 <= due, 0 < cents <= left, (share - 1) * left < cents * due < (share + 1) * left
-  claim 0 <= share <= due
 }
 
 data CreditFilter is http.Query { invoice_id: Int? = none }

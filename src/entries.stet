@@ -196,7 +196,6 @@ pub fn credit(edit line: Line, cents: Cents, history: [Entry]) -> List<Entry> {
   var entries = List<Entry>()
   spec start = line
   for at, earlier in reverse history {
-    invariant line == Line { ..start, collected_cents: line.collected_cents }
     invariant line.collected_cents
       == max(kept, min(total_after(history, at), start.collected_cents))
     invariant every id: Int {

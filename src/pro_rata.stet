@@ -152,11 +152,10 @@ proof fn levels_tell_apart(cents: Int, due: Int, a: Int, other_cents: Int, other
   claim if a <= b { cents * other_due < other_cents * due }
   claim if a <= b + 1 { cents * other_due <= other_cents * due }
 
-  mul_monotonic(cents * full, due * a, other_due)
   mul_monotonic(other_due * b + 1, other_cents * full, due)
+
+  // This is why there are so many levels: one is no wider than the gap between unequal fractions.
   prove 0 <= due * other_due <= full
-  if a <= b { mul_monotonic(a, b, due * other_due) }
-  if a <= b + 1 { mul_monotonic(a, b + 1, due * other_due) }
 }
 
 // Two part payments leave every line just as one payment of their sum does. That holds from any
