@@ -63,15 +63,21 @@ An invoice may have 10,000 lines, and an invoice, a payment or a credit may be f
 
 ## How sure it is
 **Proved,** of the functions that work out the amounts, for every call that returns:
-- A payment gives an invoice's undisputed lines all that they can take, and not a cent more than was paid. It gives nothing to a held line, and takes from none (src/pro_rata.stet).
-- Two part payments in a row leave every line just as one payment of their sum does, from any starting point. A line's fee and share depend only on its total (src/pro_rata.stet, src/money.stet).
-- The cash that lines take is exactly their fees plus their shares, and none of those is negative (src/entries.stet).
-- A statement releases the whole share of the undisputed lines that it's given, and no new cash of a held one. It never pays more than their collected share that isn't yet released, less what the publisher owes back (src/payouts.stet).
+- A payment gives an invoice's undisputed lines all that they can take, and not a cent more than was paid. It gives nothing to a held line, and takes from none. A line only gets a cent if that would have left no other undisputed line less paid, and a tie goes to the earlier (src/pro_rata.stet).
+- Each of a payment's entries names a line that took cash, with that line's amount and the fee at its rate. Each line's entries add up to just its own new share and fee, and none of those is negative (src/entries.stet).
+- Two part payments in a row, from any starting point, leave every line just as one payment of their sum does. Their entries give each line the same share and fee too (src/pro_rata.stet, src/entries.stet).
+- A credit takes back just what a line has collected beyond what's still due, with its fee and share. Those are the line's newest cents, and each payment gets back as many of them as it brought (src/entries.stet).
+- A credit can be spread over a campaign just when that much is left to credit on it. Its parts add up to the credit, and go only to that campaign's lines. Each is less than a cent from its exact proportion, and no line gets more than is left on it. A credit by lines is refused if it names a line twice, or for more than is left (src/credits.stet).
+- A statement releases, line by line and at each one's rate, all the new cash of the undisputed lines that it's given, and none of a held one's. It takes off every credit, and never releases more of a line than that has collected. Its totals are the sums of its lines. It pays their share, less what the publisher owes back, and carries any shortfall forward (src/payouts.stet).
 
-Loading the right lines for those functions, and saving their answers, is not proved.
+The proofs stop at those functions. Loading the right lines for them in the right order, saving their answers, and offering a credit's freed cash to other lines are only tested.
 
 **Checked at run time:**
-- A credit takes back just what a line has collected beyond what's still due.
-- Before each commit, Postgres checks that each payment equals its shares, fees and unapplied cash, that cash stays with its buyer, and that no line collects more than is due. It checks that just the disputed lines are held, and that they take and release no new cash. It checks that a statement has only its own publisher's collected cash, follows the last in number and balance, and never changes (src/database.stet).
+- Before a credit takes cash from a line, the line's entries have to lead without a break from nothing to its total. The proof about credits relies on that.
+- Before each commit, Postgres checks that each payment equals its shares, fees and unapplied cash, that cash stays with its buyer, and that no line collects more than is due. It checks that just the disputed lines are held, and that they take and release no new cash. It checks that a statement has only its own publisher's collected cash, follows the last in number and balance, and never changes or gains a line. It lets no payment, line or entry be deleted (src/database.stet).
 
-**Only tested:** that a part payment is shared in proportion, which payment a credit's cash goes back to, how a campaign's credit is spread, the balances and reports, who may see and do what, and races, retries and crashes. The tests in src/scenes run the whole server, and compare it with a model that moves one cent at a time. The scripts in test/ and slow/ run the built program at its limits.
+**Only tested:**
+- The server as a whole. src/scenes/model.tests takes generated payments, applications, disputes, credits, fees and statements through it and through a model that moves one cent at a time. It compares refusals, entries, statements, balances, uncollected lines and both reports. Its lines reach 250 billion cents, but its payments and credits are under 100.
+- Which line gets the odd cent of a campaign's credit, and that a valid credit by lines is accepted.
+- Who may see and do what. src/scenes/privacy.tests checks that a publisher's replies are the same, byte for byte, when others on its invoice have different amounts, disputes, credits, fees or statements, as long as its own lines collect the same. It doesn't compare timing. NOTES.md says what a publisher can still work out.
+- Races, retries and crashes. The scripts in test/ and slow/ run the built program at its limits.
