@@ -2,9 +2,11 @@
 import keys
 import tasks
 import server/db { Db }
-import server/scenarios
+import server/scenarios { Reply, TestClient }
 import server/test_db
-import ./exchange { collected, pay, sign_in_to, small_exchange, with_server }
+import ./exchange {
+  SmallExchange, admin, collected, created, pay, sign_in_to, small_exchange, with_server,
+}
 
 with scenarios, Keys, keys.KeyChecks = exchange.test_keys()
 
@@ -49,5 +51,68 @@ test "a publisher can read its balance while a day's payments wait for their tur
 
     expect statuses.all(status => status == 201)
     expect collected(ads.invoice) == [600, 300, 100]
+  })
+}
+
+type Change = invoice | payment | application | dispute | resolution | credit | statement
+
+// An exchange in which each kind of change would be accepted.
+fn set_up() -> SmallExchange {
+  ads = small_exchange()
+  _ = created(exchange.send_payment(ads.buyer, none, "on account", 100))
+  _ = created(pay(ads, "wire 1", 500))
+  _ = created(exchange.dispute(ads.invoice, "D-1", line_ids: [2]))
+  ads
+}
+
+fn Change.send(self, by: TestClient) -> Reply {
+  (path, body): (Str, Str) = match self {
+    :invoice => (
+      "/invoices",
+      `{"buyer_id":1,"number":"INV-2","due_on":"2027-03-31","lines":[{"publisher_id":1,"campaign":"fall","site":"a.example","impressions":1,"billed_cents":5}]}`,
+    )
+    :payment => (
+      "/payments",
+      `{"buyer_id":1,"invoice_id":1,"reference":"wire 2","received_on":"2027-03-01","cents":5}`,
+    )
+    :application => ("/payments/1/applications", `{"invoice_id":1}`)
+    :dispute => ("/invoices/1/disputes", `{"reference":"D-2","reason":"Late","line_ids":[1]}`)
+    :resolution => ("/disputes/1/resolve", "")
+    :credit => (
+      "/invoices/1/credits",
+      `{"reference":"CN-1","reason":"Bots","campaign":"spring","cents":800}`,
+    )
+    :statement => ("/publishers/1/statements", "")
+  }
+
+  by.with_header("idempotency-key", "{Random.below(1 << 40)}").post(path, body)
+}
+
+test "changes that wait for their turn hold up nothing but each other" {
+  change = each(Change.all)
+  with_server(() => {
+    ads = set_up()
+    ann = sign_in_to(ads.news, "ann").with_timeout(500ms)
+    staff = admin().with_timeout(500ms)
+    statuses = while_busy(
+      () => tasks.map_index(20, _ => change.send(admin()).status()),
+      () => {
+        for page in ["balance", "uncollected", "statements"] {
+          expect ann.get("/publishers/{ads.news}/{page}").end is :status(200)
+        }
+
+        for path in ["/invoices/1", "/payments", "/reports/cash"] {
+          expect staff.get(path).end is :status(200)
+        }
+
+        expect staff.post("/buyers", `{"name":"Bolt"}`).end is :status(201)
+        expect staff.put("/publishers/1/fee", `{"fee_bps":5}`).end is :status(200)
+        expect staff.delete("/accounts/1/token").end is :status(204)
+      },
+    )
+
+    // Each got its turn in the end, and only the first had anything to do.
+    expect statuses.count(status => status is 200 | 201) == 1
+    expect statuses.count(status => status == 409) == 19
   })
 }
