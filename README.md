@@ -59,7 +59,7 @@ Callers send a bearer token. Amounts are whole cents, and `fee_bps` is in hundre
 
 `GET /healthz` needs no token. NOTES.md has the finer rules, and the open questions.
 
-An invoice may have 10,000 lines, and an invoice, a payment or a credit may be for 10¹² cents. Changes of money take turns. One on the largest invoice takes a second or two, and about 0.4 s more for each earlier payment whose cash it moves, up to a limit of ten minutes.
+An invoice may have 10,000 lines, and an invoice, a payment or a credit may be for 10¹² cents. Changes of money take turns, and other requests don't wait for them. One on the largest invoice takes a second or two, and about 0.4 s more for each earlier payment whose cash it moves, up to a limit of ten minutes.
 
 ## How sure it is
 **Proved,** of the functions that work out the amounts, for every call that returns:

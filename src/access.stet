@@ -33,14 +33,10 @@ expect Int(Role.admin) == 2
 // statement, can lose to shorter ones on every try.
 pub check Bookkeeper { pub readonly staff: Finance }
 
-pub Bookkeeper is verbs.Caller<Text> {
-  checks = ["staff"]
-  never_refuses = true  // So `admit` only runs in the change itself, where it can lock.
-
-  fn admit(take by: Finance, _given: (), edit tx: Tx) -> Bookkeeper {
-    _ = row.required(tx.one<Int>("select id from {Books.rows()} for update"))
-    Bookkeeper { staff: by }
-  }
+// Waits until no other change has the books.
+pub fn take_books(take staff: Finance, edit tx: Tx) -> Bookkeeper {
+  _ = row.required(tx.one<Int>("select id from {Books.rows()} for update"))
+  Bookkeeper { staff }
 }
 
 // Someone who may read the records of the publisher in the path: its own people, and staff.

@@ -12,12 +12,10 @@ import ./fields { Name, Paging, Reason, max_lines }
 import ./invoices
 import ./ledger
 import ./money { Cents, PositiveCents }
+import ./turns
 
 pub fn add_routes(edit router: http.Router<Text>) {
-  router.with(fields.many_lines, group => {
-    group.change("POST /invoices/:invoice_id/credits", add_credit)
-  })
-
+  turns.change(edit router, "POST /invoices/:invoice_id/credits", add_credit)
   router.read("GET /credits", list_credits)
   router.query("GET /credits/:id/lines", list_lines)
 }

@@ -12,13 +12,11 @@ import ./entries { Cash }
 import ./fields { Name, Reason, max_lines }
 import ./invoices
 import ./ledger
+import ./turns
 
 pub fn add_routes(edit router: http.Router<Text>) {
-  router.with(fields.many_lines, group => {
-    group.change("POST /invoices/:invoice_id/disputes", open_dispute)
-    group.change("POST /disputes/:id/resolve", resolve)
-  })
-
+  turns.change(edit router, "POST /invoices/:invoice_id/disputes", open_dispute)
+  turns.change(edit router, "POST /disputes/:id/resolve", resolve)
   router.read("GET /disputes", list_disputes)
   router.query("GET /disputes/:id", show_dispute)
 }

@@ -1,5 +1,4 @@
 // Types and limits for what several routes read from a request.
-import server/http
 import server/owned
 
 // A list's `after` and `limit`, from the query string.
@@ -13,6 +12,3 @@ pub type Reason = Text where 1 <= it.char_count() <= 2000, "must have 1 to 2000 
 
 // The most lines that an invoice may have.
 pub const max_lines = 10_000
-
-// For a route that may read or write every line of an invoice.
-pub const many_lines = http.Options { max_body: 20 << 20, cpu: 5s, time_limit: 10m }

@@ -11,9 +11,10 @@ import ./access { Bookkeeper, Buyers, Finance, InvoiceLines, Invoices, Publisher
 import ./buyers
 import ./fields { Name, Paging, max_lines }
 import ./money { Cents, FeeRate, max_cents }
+import ./turns
 
 pub fn add_routes(edit router: http.Router<Text>) {
-  router.with(fields.many_lines, group => group.change("POST /invoices", add_invoice))
+  turns.change(edit router, "POST /invoices", add_invoice)
   router.read("GET /invoices", list_invoices)
   router.query("GET /invoices/:id", show_invoice)
   router.query("GET /invoices/:id/lines", list_lines)

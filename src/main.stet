@@ -8,6 +8,7 @@ import system
 import server/config
 import server/db { Db }
 import server/http
+import server/slots
 import ./access { Role }
 import ./accounts
 import ./buyers
@@ -56,16 +57,18 @@ pub fn main() {
   var opened = db.open_from_settings(db.all_read_committed())
   opened.migrate<database.Migrations>()
 
-  cores.each(config.core_count(port), _ => {
-    with Db = opened {
-      http.serve(
-        host,
-        port,
-        http_config,
-        request => access.sign_in(request, admin_token),
-        http.json_errors,
-        add_routes,
-      )
-    }
-  })
+  with slots.Slots = slots.SlotTable.new() {  // All cores share one queue for the books.
+    cores.each(config.core_count(port), _ => {
+      with Db = opened {
+        http.serve(
+          host,
+          port,
+          http_config,
+          request => access.sign_in(request, admin_token),
+          http.json_errors,
+          add_routes,
+        )
+      }
+    })
+  }
 }

@@ -14,15 +14,13 @@ import ./fields { Name, Paging }
 import ./invoices
 import ./ledger
 import ./money { Cents, PositiveCents }
+import ./turns
 
 pub fn add_routes(edit router: http.Router<Text>) {
-  router.with(fields.many_lines, group => {
-    group.change("POST /payments", add_payment)
+  turns.change(edit router, "POST /payments", add_payment)
 
-    // An application has no reference, so only a key can tell a retry from a second one.
-    group.change("POST /payments/:id/applications", apply_payment, key: :required)
-  })
-
+  // An application has no reference, so only a key can tell a retry from a second one.
+  turns.change(edit router, "POST /payments/:id/applications", apply_payment, key: :required)
   router.read("GET /payments", list_payments)
   router.query("GET /payments/:id", show_payment)
 }

@@ -11,12 +11,10 @@ import server/verbs { Verbs }
 import ./access { Bookkeeper, Finance, Publishers, Reader }
 import ./fields { Paging }
 import ./payouts { Balance, Earning, Release }
+import ./turns
 
 pub fn add_routes(edit router: http.Router<Text>) {
-  router.with(fields.many_lines, group => {
-    group.change("POST /publishers/:publisher_id/statements", close)
-  })
-
+  turns.change(edit router, "POST /publishers/:publisher_id/statements", close)
   router.query("GET /publishers/:publisher_id/statements", list_statements)
   router.query("GET /publishers/:publisher_id/statements/:number", show_statement)
   router.query("GET /publishers/:publisher_id/statements/:number/lines", list_lines)
