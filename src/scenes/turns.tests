@@ -116,3 +116,17 @@ test "changes that wait for their turn hold up nothing but each other" {
     expect statuses.count(status => status == 409) == 19
   })
 }
+
+test "a payment that's waiting isn't recorded once its sender's token is revoked" {
+  with_server(() => {
+    ads = small_exchange()
+    fay = exchange.add_finance("fay")
+    reply = while_busy(
+      () => Change.payment.send(fay),
+      () => { expect admin().delete("/accounts/1/token").status() == 204 },
+    )
+
+    expect reply.status() == 401
+    expect collected(ads.invoice) == [0, 0, 0]
+  })
+}
