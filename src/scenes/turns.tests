@@ -130,3 +130,39 @@ test "a payment that's waiting isn't recorded once its sender's token is revoked
     expect collected(ads.invoice) == [0, 0, 0]
   })
 }
+
+fn books() -> List<Text> {
+  paths = [
+    "/invoices", "/payments", "/disputes", "/credits", "/entries", "/publishers/1/statements",
+  ]
+  paths.map(path => admin().get(path).body)
+}
+
+type Meanwhile = revoked | replaced | other_revoked
+
+test "a change is made just if its token still works when its turn comes" {
+  (change, meanwhile) = (each(Change.all), each(Meanwhile.all))
+  with_server(() => {
+    _ = set_up()
+    (fay, _) = (exchange.add_finance("fay"), exchange.add_finance("gus"))
+    before = books()
+    reply = while_busy(
+      () => change.send(fay),
+      () => {
+        done = match meanwhile {
+          :revoked => admin().delete("/accounts/1/token")
+          :replaced => admin().post("/accounts/1/token", "")
+          :other_revoked => admin().delete("/accounts/2/token")
+        }
+
+        expect done.status() is 201 | 204
+      },
+    )
+
+    if meanwhile is :other_revoked {
+      expect reply.status() is 200 | 201 and books() != before
+    } else {
+      expect reply.status() == 401 and books() == before
+    }
+  })
+}
