@@ -21,6 +21,7 @@ SPEC.md is a short brief. Each of these has the answer that the program gives to
 7. A publisher sees only its own lines and statements, and changes nothing.
 
 ## Other rules
+- Once a token is revoked or replaced, changes of money that it sent and that are still waiting for their turn get 401. One that already has its turn finishes.
 - Each cent of a payment goes to the undisputed line that it leaves least paid, as a fraction of what's due, and in a tie to the earlier line. So a line that was held catches up first.
 - A line keeps the fee rate that its publisher had when it was invoiced.
 - An invoice can't be edited or deleted. To cancel one, credit it.

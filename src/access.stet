@@ -20,10 +20,14 @@ pub type Role = publisher | finance | admin
 pub Role is Json
 pub Role is Row
 
-// Finance staff, or the admin.
-pub type Finance = Staff<Text>
+// Who sent a request, and for an account, with which token.
+pub type Identity = admin | account(id: Int, token_hash: List<u8>)
+pub type Router = http.Router<Identity>
 
-pub type Admin = verbs.HasRole<Text, 2>
+// Finance staff, or the admin.
+pub type Finance = Staff<Identity>
+
+pub type Admin = verbs.HasRole<Identity, 2>
 expect Int(Role.admin) == 2
 
 // Staff whose request has the books to itself until it commits, across all copies of the server.
@@ -33,9 +37,17 @@ expect Int(Role.admin) == 2
 // statement, can lose to shorter ones on every try.
 pub check Bookkeeper { pub readonly staff: Finance }
 
-// Waits until no other change has the books.
+// Waits until no other change has the books. That can take minutes, so it then checks the caller's
+// token again. It doesn't lock the account, since revoking a token mustn't have to wait.
 pub fn take_books(take staff: Finance, edit tx: Tx) -> Bookkeeper {
   _ = row.required(tx.one<Int>("select id from {Books.rows()} for update"))
+  if staff.id is :account(id, token_hash)
+      and tx.one<Int>(
+        "select id from {Accounts.rows()} where id = {id} and token_hash = {token_hash}"
+      ) is none {
+    fail error.new(401, "That token no longer works.")
+  }
+
   Bookkeeper { staff }
 }
 
@@ -45,14 +57,14 @@ pub check Reader { publisher_id: Id<Publishers> }
 data InPublisher { publisher_id: Id<Publishers> }
 
 // Another publisher gets 404, as if this one didn't exist.
-pub Reader is verbs.Caller<Text> {
+pub Reader is verbs.Caller<Identity> {
   checks = ["staff_or_own_publisher"]
 
-  fn admit(take by: SignedIn<Text>, given: InPublisher, edit tx: Tx) -> Reader {
+  fn admit(take by: SignedIn<Identity>, given: InPublisher, edit tx: Tx) -> Reader {
     is_allowed = if by.role >= Int(Role.finance) {
       has_publisher(edit tx, given.publisher_id)
     } else {
-      account_id = by.id.to_int() else panic("only the admin's id isn't an account's")
+      :account(account_id, _) = by.id else panic("the admin counts as staff")
       tx.one<Int>("""
         select id from {Accounts.rows()}
         where id = {account_id} and publisher_id = {given.publisher_id}
@@ -68,17 +80,26 @@ pub Reader is verbs.Caller<Text> {
 data TokenOwner is Row { id: Int, role: Role }
 
 // The admin's token is a setting. Every other is stored, as its hash.
-pub fn sign_in(request: http.SignInRequest, admin_token: keys.Key) -> auth.SignIn<Text> {
+pub fn sign_in(request: http.SignInRequest, admin_token: keys.Key) -> auth.SignIn<Identity> {
   proof = auth.verify_key("ADMIN_TOKEN", request.bearer(), admin_token) catch e {
     return auth.key_unavailable(e)
   }
 
-  if proof is not none { return auth.by_proof(proof, Int(Role.admin)) }
+  if proof is not none {
+    return auth.by_proof_lookup_with_id(proof, _ => :found(Identity.admin, Int(Role.admin)), id_of)
+  }
 
-  auth.by_hash(request.bearer(), hash => {
-    owner = Accounts.whole().find_by_token<TokenOwner>("token_hash", hash) else return :unknown
-    :found("{owner.id}", Int(owner.role))
-  })
+  auth.by_hash_with_id(request.bearer(), find_account, id_of)
+}
+
+fn find_account(take hash: [u8; 32]) -> auth.LookupResult<Identity> {
+  owner = Accounts.whole().find_by_token<TokenOwner>("token_hash", hash) else return :unknown
+  :found(:account(owner.id, copy hash[..]), Int(owner.role))
+}
+
+// The log and idempotency keys go by this, so it outlasts a token.
+fn id_of(identity: Identity) -> Text {
+  if identity is :account(id, _) { "{id}" } else { "ADMIN_TOKEN" }
 }
 
 // ## Tables

@@ -11,7 +11,7 @@ import server/verbs { Verbs }
 import ./access { Accounts, Admin, Publishers, Role }
 import ./fields { Name, Paging }
 
-pub fn add_routes(edit router: http.Router<Text>) {
+pub fn add_routes(edit router: access.Router) {
   router.change("POST /accounts", add_account)
   router.read("GET /accounts", list_accounts)
 

@@ -9,7 +9,7 @@ import server/verbs { Verbs }
 import ./access { Buyers, Finance }
 import ./fields { Name, Paging }
 
-pub fn add_routes(edit router: http.Router<Text>) {
+pub fn add_routes(edit router: access.Router) {
   router.change("POST /buyers", add_buyer)
   router.read("GET /buyers", list_buyers)
 }

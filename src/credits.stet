@@ -14,7 +14,7 @@ import ./ledger
 import ./money { Cents, PositiveCents }
 import ./turns
 
-pub fn add_routes(edit router: http.Router<Text>) {
+pub fn add_routes(edit router: access.Router) {
   turns.change(edit router, "POST /invoices/:invoice_id/credits", add_credit)
   router.read("GET /credits", list_credits)
   router.query("GET /credits/:id/lines", list_lines)

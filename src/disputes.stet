@@ -14,7 +14,7 @@ import ./invoices
 import ./ledger
 import ./turns
 
-pub fn add_routes(edit router: http.Router<Text>) {
+pub fn add_routes(edit router: access.Router) {
   turns.change(edit router, "POST /invoices/:invoice_id/disputes", open_dispute)
   turns.change(edit router, "POST /disputes/:id/resolve", resolve)
   router.read("GET /disputes", list_disputes)

@@ -3,13 +3,12 @@ import json { Json }
 import sql { Row }
 import time { Date }
 import server/db { Page, Tx }
-import server/http
 import server/row
 import server/verbs { Verbs }
 import ./access { Reader }
 import ./fields { Paging }
 
-pub fn add_routes(edit router: http.Router<Text>) {
+pub fn add_routes(edit router: access.Router) {
   router.query("GET /publishers/:publisher_id/balance", show_balance)
   router.query("GET /publishers/:publisher_id/uncollected", list_uncollected)
 }

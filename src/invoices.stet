@@ -13,7 +13,7 @@ import ./fields { Name, Paging, max_lines }
 import ./money { Cents, FeeRate, max_cents }
 import ./turns
 
-pub fn add_routes(edit router: http.Router<Text>) {
+pub fn add_routes(edit router: access.Router) {
   turns.change(edit router, "POST /invoices", add_invoice)
   router.read("GET /invoices", list_invoices)
   router.query("GET /invoices/:id", show_invoice)

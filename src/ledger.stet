@@ -11,7 +11,7 @@ import ./fields { Paging }
 import ./lines { Line }
 import ./money { PositiveCents }
 
-pub fn add_routes(edit router: http.Router<Text>) { router.read("GET /entries", list_entries) }
+pub fn add_routes(edit router: access.Router) { router.read("GET /entries", list_entries) }
 
 // Pays an invoice's lines from each of `offers` in turn, and returns how much they took. If it was
 // a credit that freed the cash, the entries name that.

@@ -23,7 +23,7 @@ import ./publishers
 import ./reports
 import ./statements
 
-fn add_routes(edit router: http.Router<Text>) {
+fn add_routes(edit router: access.Router) {
   publishers.add_routes(edit router)
   accounts.add_routes(edit router)
   buyers.add_routes(edit router)

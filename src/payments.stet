@@ -16,7 +16,7 @@ import ./ledger
 import ./money { Cents, PositiveCents }
 import ./turns
 
-pub fn add_routes(edit router: http.Router<Text>) {
+pub fn add_routes(edit router: access.Router) {
   turns.change(edit router, "POST /payments", add_payment)
 
   // An application has no reference, so only a key can tell a retry from a second one.

@@ -10,7 +10,7 @@ import ./access { Finance, Publishers, Reader }
 import ./fields { Name, Paging }
 import ./money { FeeRate }
 
-pub fn add_routes(edit router: http.Router<Text>) {
+pub fn add_routes(edit router: access.Router) {
   router.change("POST /publishers", add_publisher)
   router.read("GET /publishers", list_publishers)
   router.query("GET /publishers/:publisher_id", show_publisher)

@@ -3,13 +3,12 @@ import json { Json }
 import sql { Row }
 import time { Date }
 import server/db { Page }
-import server/http
 import server/row
 import server/verbs { Verbs }
 import ./access { Finance }
 import ./fields { Paging }
 
-pub fn add_routes(edit router: http.Router<Text>) {
+pub fn add_routes(edit router: access.Router) {
   router.read("GET /reports/unpaid-invoices", list_unpaid)
   router.read("GET /reports/cash", show_cash)
 }

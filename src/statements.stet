@@ -13,7 +13,7 @@ import ./fields { Paging }
 import ./payouts { Balance, Earning, Release }
 import ./turns
 
-pub fn add_routes(edit router: http.Router<Text>) {
+pub fn add_routes(edit router: access.Router) {
   turns.change(edit router, "POST /publishers/:publisher_id/statements", close)
   router.query("GET /publishers/:publisher_id/statements", list_statements)
   router.query("GET /publishers/:publisher_id/statements/:number", show_statement)

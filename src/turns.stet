@@ -19,7 +19,7 @@ const connections = 2
 
 // Like `router.change`, for a handler that takes a Bookkeeper.
 pub fn change<A: record of Input, O: Owned + row_ids.Searchable + verbs.Outcome of db.Recorded>(
-  edit router: http.Router<Text>,
+  edit router: access.Router,
   route: Route<A>,
   handler: pure fn(Bookkeeper, edit Tx, ..A) -> O fails error.Error allowing marks.InTx,
   key: repeats.Use = :optional,
@@ -29,7 +29,7 @@ pub fn change<A: record of Input, O: Owned + row_ids.Searchable + verbs.Outcome 
   router.with(limits, group => group.writes(route.planned, call => {
     sent_key = repeats.key_sent(call, key)
     slots.run_when_free("books", () => connections, forever, () => {
-      verbs.change_once<http.Router<Text>, Finance, A, O>(call, sent_key, key, (staff, tx) => {
+      verbs.change_once<access.Router, Finance, A, O>(call, sent_key, key, (staff, tx) => {
         keeper = access.take_books(staff, edit tx)
         handler(keeper, edit tx, ..call.inputs<A>())
       })
@@ -43,7 +43,7 @@ pub type Route<A> { planned: read http.Planned<http.Writes, Finance> }
 pub Route<A: record of Input> is FromLiteral<()> {
   fn plan(pieces: [Str], _known: [type_parts.Nothing?]) -> http.Planned<http.Writes, Finance>
       fails type_parts.Refused {
-    http.plan<http.Writes, Text, Finance>(pieces[0], [], http.taken_by<A>)
+    http.plan<http.Writes, access.Identity, Finance>(pieces[0], [], http.taken_by<A>)
   }
 
   fn fill(plan: http.Planned<http.Writes, Finance>, .._holes: ()) -> Route<A> {
