@@ -1,6 +1,7 @@
 // Changes of money take turns, and one may wait minutes for its own.
 import keys
 import tasks
+import time
 import server/db { Db }
 import server/scenarios { Reply, TestClient }
 import server/test_db
@@ -164,5 +165,18 @@ test "a change is made just if its token still works when its turn comes" {
     } else {
       expect reply.status() == 401 and books() == before
     }
+  })
+}
+
+fn time_at(reply: Reply, path: Str) -> Moment {
+  time.parse(reply.text_at(path)) else panic("the server writes RFC 3339")
+}
+
+test "a statement that waited for its turn is dated when it closed" {
+  with_server(() => {
+    ads = set_up()
+    free_at = Clock.now() + busy_time
+    statement = while_busy(() => exchange.close(ads.news), () => {})
+    expect time_at(statement, "closed_at") >= free_at
   })
 }
