@@ -180,3 +180,29 @@ test "a statement that waited for its turn is dated when it closed" {
     expect time_at(statement, "closed_at") >= free_at
   })
 }
+
+// Returns every time that's in the books, in milliseconds.
+fn recorded_times() -> List<Int> {
+  rows = test_db.rows("""
+    select floor(extract(epoch from at) * 1000) from (
+      select posted_at as at from entry union all select closed_at from statement
+      union all select issued_at from credit
+      union all select opened_at from dispute union all select resolved_at from dispute) times
+    where at is not null order by at
+    """)
+  rows.map(row => row[0]?.to_int() else panic("it's a whole number"))
+}
+
+test "whatever a change records is dated in its turn, so times are in the order of the books" {
+  change = each(Change.all)
+  with_server(() => {
+    _ = set_up()
+    earlier = recorded_times()
+    free_at = Clock.now() + busy_time
+    expect while_busy(() => change.send(admin()), () => {}).status() is 200 | 201
+
+    added = recorded_times().split_off(earlier.size)
+    expect added.is_empty() == (change is :invoice)
+    expect added.all(ms => free_at.ms() <= ms <= Clock.now().ms())
+  })
+}
