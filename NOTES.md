@@ -23,6 +23,7 @@ SPEC.md is a short brief. Each of these has the answer that the program gives to
 ## Other rules
 - Once a token is revoked or replaced, changes of money that it sent and that are still waiting for their turn get 401. One that already has its turn finishes.
 - Each cent of a payment goes to the undisputed line that it leaves least paid, as a fraction of what's due, and in a tie to the earlier line. So a line that was held catches up first.
+- A change is dated when it has its turn, and not when it was sent. Cash is older or newer by when it was recorded, whatever its `received_on`.
 - A line keeps the fee rate that its publisher had when it was invoiced.
 - An invoice can't be edited or deleted. To cancel one, credit it.
 - Names of publishers and of buyers are unique, and so are invoice numbers. A payment's reference is unique for its buyer, and a credit's or a dispute's for its invoice. All are compared exactly, as campaigns are.

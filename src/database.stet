@@ -288,5 +288,27 @@ pub Migrations is db.Schema {
           where publisher_id = new.publisher_id and number = new.number)
         """,
     ),
+    // A transaction begins before it has the books, so now() is too early to date a change by.
+    db.step("date_entry", "alter table entry alter posted_at set default clock_timestamp()"),
+    db.step("date_dispute", "alter table dispute alter opened_at set default clock_timestamp()"),
+    db.step("date_credit", "alter table credit alter issued_at set default clock_timestamp()"),
+    db.step(
+      "add_began_at",
+      "alter table statement add began_at timestamptz not null default now()",
+    ),
+    db_rules.on_insert(
+      "closed_statement_gains_no_line_2",
+      "statement_line",
+      """
+        now() = (
+          select began_at from statement
+          where publisher_id = new.publisher_id and number = new.number)
+        """,
+    ),
+    db_rules.drop("closed_statement_gains_no_line"),
+    db.step(
+      "date_statement",
+      "alter table statement alter closed_at set default clock_timestamp()",
+    ),
   ]
 }

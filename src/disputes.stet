@@ -95,7 +95,7 @@ fn resolve(keeper: Bookkeeper, edit tx: Tx, id: Id<Disputes>) -> Dispute {
     fail error.conflict("That dispute is already resolved.", code: "already_resolved")
   }
 
-  tx.must_change("update {keeper.disputes()} set resolved_at = now() where id = {id}")
+  tx.must_change("update {keeper.disputes()} set resolved_at = clock_timestamp() where id = {id}")
   update_holds(keeper, edit tx, id)
 
   waiting = tx.all<Cash>("""
