@@ -28,7 +28,7 @@ class Server:
             },
         )
         try:
-            with urllib.request.urlopen(request, timeout=180) as reply:
+            with urllib.request.urlopen(request, timeout=660) as reply:
                 return reply.status, json.load(reply)
         except urllib.error.HTTPError as reply:
             return reply.code, json.load(reply)
