@@ -59,7 +59,7 @@ Callers send a bearer token. Amounts are whole cents, and `fee_bps` is in hundre
 
 `GET /healthz` needs no token. NOTES.md has the finer rules, and the open questions.
 
-An invoice may have 10,000 lines, and an invoice, a payment or a credit may be for 10¹² cents. Changes of money take turns, and other requests don't wait for them. One on the largest invoice takes a second or two, and about 0.4 s more for each earlier payment whose cash it moves, up to a limit of ten minutes.
+An invoice may have 10,000 lines, and an invoice, a payment or a credit may be for 10¹² cents. Changes of money take turns, and other requests don't wait for them. One on the largest invoice takes a second or two, and about 0.4 s more for each earlier payment whose cash it moves. A statement takes about 1.5 s for each 10,000 lines. A change that isn't done in ten minutes, counting its wait, is rolled back.
 
 ## How sure it is
 **Proved,** of the functions that work out the amounts, for every call that returns:
@@ -70,7 +70,7 @@ An invoice may have 10,000 lines, and an invoice, a payment or a credit may be f
 - A credit can be spread over a campaign just when that much is left to credit on it. Its parts add up to the credit, and go only to that campaign's lines. Each is less than a cent from its exact proportion, and no line gets more than is left on it. A credit by lines is refused if it names a line twice, or for more than is left (src/credits.stet).
 - A statement releases, line by line and at each one's rate, all the new cash of the undisputed lines that it's given, and none of a held one's. It takes off every credit, and never releases more of a line than that has collected. Its totals are the sums of its lines. It pays their share, less what the publisher owes back, and carries any shortfall forward (src/payouts.stet).
 
-The proofs stop at those functions. Loading the right lines for them in the right order, saving their answers, and offering a credit's freed cash to other lines are only tested.
+The proofs stop at those functions. Loading the right lines for them in the right order and each only once, saving their answers, and offering a credit's freed cash to other lines are only tested.
 
 **Checked at run time:**
 - Before a credit takes cash from a line, the line's entries have to lead without a break from nothing to its total. The proof about credits relies on that.

@@ -310,5 +310,13 @@ pub Migrations is db.Schema {
       "date_statement",
       "alter table statement alter closed_at set default clock_timestamp()",
     ),
+    // A statement's lines are saved before it is, since its totals are only known after the last.
+    db.step(
+      "defer_statement_key",
+      """
+        alter table statement_line
+          alter constraint statement_line_publisher_id_number_fkey deferrable initially deferred
+        """,
+    ),
   ]
 }

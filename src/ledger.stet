@@ -32,9 +32,6 @@ pub fn apply(
   posted.cents_by_payment.values().sum()
 }
 
-// How many lines' entries a credit has in memory at once.
-const lines_per_batch = 250
-
 // Carries out a credit whose lines have been saved, and whose `amounts` are by line id. The cash
 // that it frees was sent for this invoice, so the invoice's other lines are offered it first.
 pub fn credit(
@@ -45,8 +42,9 @@ pub fn credit(
   amounts: Map<Int, PositiveCents>,
 ) {
   named = lines_of(keeper, edit tx, invoice_id).filter(line => amounts.has(line.id))
+  line_ids = amounts.keys()
   var posted = Posted {}
-  for batch in named.chunks(lines_per_batch) {
+  for batch in named.chunks(lines_per_batch(keeper, edit tx, line_ids)) {
     histories = histories_of(keeper, edit tx, batch.map(line => line.id))
     var credited = copy batch, reversals = List<Entry>()
     for edit line in credited {
@@ -59,7 +57,6 @@ pub fn credit(
 
   // The cash has to leave first, since a line may never have more than it's due.
   posted.update_totals(keeper, edit tx)
-  line_ids = amounts.keys()
   tx.execute("""
     update {keeper.lines()}
     set credited_cents =
@@ -69,6 +66,16 @@ pub fn credit(
 
   freed = posted.cents_by_payment.map((payment_id, cents) => Cash { payment_id, cents: -cents })
   _ = apply(keeper, edit tx, invoice_id, freed.sorted_by(cash => cash.payment_id), credit_id)
+}
+
+// Returns how many of these lines' histories a credit can have in memory at once.
+fn lines_per_batch(keeper: Bookkeeper, edit tx: Tx, line_ids: [Int]) -> Int {
+  longest = tx.one<Int>("""
+    select count(*) from {keeper.entries()} where line_id = any({line_ids})
+    group by line_id order by count(*) desc limit 1
+    """)
+    else 1
+  (100_000 / longest).clamp(1, 250)
 }
 
 fn histories_of(keeper: Bookkeeper, edit tx: Tx, line_ids: [Int]) -> Map<Int, List<Entry>> {

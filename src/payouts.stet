@@ -51,30 +51,34 @@ fn release(earning: Earning) -> Release {
 // What a publisher owes back from credits, as a negative balance.
 pub type Balance = Int where it <= 0
 
-pub data Draft {
-  releases: List<Release>,
-  total: Split,
-  payout_cents: Int,
-  carried_forward_cents: Balance,
+// A statement's totals so far. A publisher can have too many lines to keep, so they come in
+// batches.
+pub type Draft { pub readonly brought_forward: Balance, pub readonly total: Split }
+
+pub fn Draft.new(brought_forward: Balance) -> Draft {
+  claim result.brought_forward == brought_forward
+  claim result.total == Split { collected_cents: 0, fee_cents: 0, share_cents: 0 }
+
+  Draft { brought_forward, total: Split { collected_cents: 0, fee_cents: 0, share_cents: 0 } }
 }
 
-pub fn draft(earnings: [Earning], brought_forward: Balance) -> Draft {
-  claim result.total.share_cents == earnings.sum(earning => releasable_share(earning))
-  claim result.total.share_cents == result.releases.sum(each => each.split.share_cents)
-  claim result.total.fee_cents == result.releases.sum(each => each.split.fee_cents)
-  claim result.total.collected_cents == result.releases.sum(each => each.split.collected_cents)
-  claim result.payout_cents == max(brought_forward + result.total.share_cents, 0)
-  claim result.payout_cents + result.carried_forward_cents
-    == brought_forward + result.total.share_cents
+// Adds some more of the publisher's lines, and returns what the statement releases of them.
+pub fn Draft.add(edit self, earnings: [Earning]) -> List<Release> {
+  claim @brought_forward == old @brought_forward
+  claim @total.share_cents
+    == old @total.share_cents + earnings.sum(earning => releasable_share(earning))
+  claim @total.share_cents == old @total.share_cents + result.sum(each => each.split.share_cents)
+  claim @total.fee_cents == old @total.fee_cents + result.sum(each => each.split.fee_cents)
+  claim @total.collected_cents
+    == old @total.collected_cents + result.sum(each => each.split.collected_cents)
 
-  // Nothing is paid beyond the publisher's share of cash that's collected and not yet released,
-  // less what it owes back.
-  claim result.payout_cents == 0
-    or result.payout_cents <= brought_forward + earnings.sum(earning => unstated_share(earning))
+  // Nothing is added beyond the publisher's share of cash that's collected and not yet released.
+  claim @total.share_cents
+    <= old @total.share_cents + earnings.sum(earning => unstated_share(earning))
 
   // Each release is one line's own cash, at its own rate. It never takes that line's statements
   // past what it has collected, and for a held line it only takes back.
-  claim every each in result.releases {
+  claim every each in result {
     any earning in earnings {
       each.line_id == earning.line_id
         and each.split.moves(earning.stated_cents, stated_next(earning), earning.fee_bps)
@@ -85,26 +89,27 @@ pub fn draft(earnings: [Earning], brought_forward: Balance) -> Draft {
 
   // No line is left out or listed twice, so the next statement won't have the same cents.
   claim every id: Int {
-    released_for(result.releases, id) == earnings.sum(earning => {
+    released_for(result, id) == earnings.sum(earning => {
       if earning.line_id == id { stated_next(earning) - earning.stated_cents } else { 0 }
     })
   }
 
-  claim result.releases.is_empty()
-    == earnings.all(earning => stated_next(earning) == earning.stated_cents)
+  claim result.is_empty() == earnings.all(earning => stated_next(earning) == earning.stated_cents)
 
   releases = earnings.map(earning => release(earning))
-  total = Split {
-    collected_cents: releases.sum(each => each.split.collected_cents),
-    fee_cents: releases.sum(each => each.split.fee_cents),
-    share_cents: releases.sum(each => each.split.share_cents),
-  }
+  @total.collected_cents += releases.sum(each => each.split.collected_cents)
+  @total.fee_cents += releases.sum(each => each.split.fee_cents)
+  @total.share_cents += releases.sum(each => each.split.share_cents)
+  releases.filter(each => each.split.collected_cents != 0)
+}
 
-  balance = brought_forward + total.share_cents
-  Draft {
-    releases: releases.filter(each => each.split.collected_cents != 0),
-    total,
-    payout_cents: max(balance, 0),
-    carried_forward_cents: min(balance, 0),
-  }
+pub data Settlement { payout_cents: Int, carried_forward_cents: Balance }
+
+// Pays the statement's share, less what the publisher owes back, and carries any shortfall forward.
+pub fn Draft.settle(self) -> Settlement {
+  claim result.payout_cents == max(@brought_forward + @total.share_cents, 0)
+  claim result.payout_cents + result.carried_forward_cents == @brought_forward + @total.share_cents
+
+  balance = @brought_forward + @total.share_cents
+  Settlement { payout_cents: max(balance, 0), carried_forward_cents: min(balance, 0) }
 }

@@ -10,7 +10,7 @@ import server/row_ids { Id }
 import server/verbs { Verbs }
 import ./access { Bookkeeper, Finance, Publishers, Reader }
 import ./fields { Paging }
-import ./payouts { Balance, Earning, Release }
+import ./payouts { Balance, Draft, Earning, Release }
 import ./turns
 
 pub fn add_routes(edit router: access.Router) {
@@ -34,6 +34,9 @@ data Statement is Json, Row {
 
 data StoredLine is Row { publisher_id: Id<Publishers>, number: Int, release: Release }
 
+// How many lines a statement has in memory at once.
+const lines_per_batch = 1000
+
 fn close(keeper: Bookkeeper, edit tx: Tx, publisher_id: Id<Publishers>) -> Created<Statement> {
   if not access.has_publisher(edit tx, publisher_id) { fail error.not_found() }
 
@@ -42,44 +45,51 @@ fn close(keeper: Bookkeeper, edit tx: Tx, publisher_id: Id<Publishers>) -> Creat
     order by number desc limit 1
     """)
   number = (last?.number else 0) + 1
-  brought_forward: Balance = last?.carried_forward_cents else 0
+  var draft = Draft(last?.carried_forward_cents else 0), after = 0, has_lines = false
+  loop {
+    earnings = tx.all<Earning>("""
+      select id as line_id, fee_bps, collected_cents, stated_cents, is_held from {keeper.lines()}
+      where publisher_id = {publisher_id} and collected_cents <> stated_cents and id > {after}
+      order by id limit {lines_per_batch}
+      """)
+    after = earnings.last()?.line_id else break
+    releases = draft.add(earnings)
+    if not releases.is_empty() { has_lines = true }
+    save_lines(keeper, edit tx, releases.map(release => StoredLine {
+      publisher_id,
+      number,
+      release,
+    }))
+  }
 
-  earnings = tx.all<Earning>("""
-    select id as line_id, fee_bps, collected_cents, stated_cents, is_held from {keeper.lines()}
-    where publisher_id = {publisher_id} and collected_cents <> stated_cents order by id
-    """)
-  draft = payouts.draft(earnings, brought_forward)
-  if draft.releases.is_empty() {
+  if not has_lines {
     fail error.conflict("There's nothing new to put on a statement.", code: "nothing_to_state")
   }
 
-  statement = row.required(tx.execute_one<Statement>("""
+  settlement = draft.settle()
+  Created(row.required(tx.execute_one<Statement>("""
     insert into {keeper.statements()} (
       publisher_id, number, collected_cents, fee_cents, share_cents,
       brought_forward_cents, payout_cents, carried_forward_cents)
     values (
       {publisher_id}, {number}, {draft.total.collected_cents}, {draft.total.fee_cents},
-      {draft.total.share_cents}, {brought_forward}, {draft.payout_cents},
-      {draft.carried_forward_cents})
+      {draft.total.share_cents}, {draft.brought_forward}, {settlement.payout_cents},
+      {settlement.carried_forward_cents})
     returning *
-    """))
+    """)))
+}
 
+fn save_lines(keeper: Bookkeeper, edit tx: Tx, new: [StoredLine]) {
   stored = keeper.statement_lines()
-  _ = tx.insert_all(stored, draft.releases.map(release => StoredLine {
-    publisher_id,
-    number,
-    release,
-  }))
+  _ = tx.insert_all(stored, new)
 
-  line_ids = draft.releases.map(release => release.line_id)
+  line_ids = new.map(line => line.release.line_id)
   tx.execute("""
     update {keeper.lines()}
     set stated_cents = (
       select sum(statement_line.collected_cents) from {stored} where statement_line.line_id = line.id)
     where id = any({line_ids})
     """)
-
-  Created(statement)
 }
 
 fn list_statements(reader: Reader, edit tx: Tx, paging: Paging) -> Page<Statement> {

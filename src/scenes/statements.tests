@@ -94,3 +94,24 @@ test "a statement that's closed again with the same key doesn't release newer ca
     expect column(path, "payout_cents") == [280]
   })
 }
+
+test "a statement of thousands of lines has each once, and takes off a credit on the last" {
+  set_time_limit(120s)
+  with_server(() => {
+    (buyer, news) = (exchange.add_buyer("Acme"), exchange.add_publisher("Daily News"))
+    lines = List.filled(1000, (news, "held", 10)) + List.filled(1001, (news, "free", 10))
+    first = add_invoice(buyer, "INV-1", lines)
+    last = add_invoice(buyer, "INV-2", [(news, "bots", 5000)])
+    _ = created(exchange.send_payment(buyer, last, "wire 1", 5000))
+    expect close(news).int_at("payout_cents") == 4000
+
+    _ = created(exchange.send_payment(buyer, first, "wire 2", 20_010))
+    id = created(dispute(first, "D-1", campaigns: ["held"]))
+    _ = created(exchange.credit_campaign(last, "CN-1", "bots", 5000))
+    expect close(news).int_at("payout_cents") == 8008 - 4000
+    expect refusal(close(news)) == "409 nothing_to_state"
+    _ = resolve(id)
+    expect close(news).int_at("payout_cents") == 8000
+    expect exchange.balance(news) == [16_008, 0, 0, 0, 16_008]
+  })
+}
