@@ -67,7 +67,7 @@ An invoice may have 10,000 lines, and an invoice, a payment or a credit may be f
 - Each of a payment's entries names a line that took cash, with that line's amount and the fee at its rate. Each line's entries add up to just its own new share and fee, and none of those is negative (src/entries.stet).
 - Two part payments in a row, from any starting point, leave every line just as one payment of their sum does. Their entries give each line the same share and fee too (src/pro_rata.stet, src/entries.stet).
 - A credit takes back just what a line has collected beyond what's still due, with its fee and share. Those are the line's newest cents, and each payment gets back as many of them as it brought (src/entries.stet).
-- A credit can be spread over a campaign just when that much is left to credit on it. Its parts add up to the credit, and go only to that campaign's lines. Each is less than a cent from its exact proportion, and no line gets more than is left on it. A credit by lines is refused if it names a line twice, or for more than is left (src/credits.stet).
+- A credit can be spread over a campaign just when that much is left to credit on it. Its parts add up to the credit, and go only to that campaign's lines. Each of those lines gets less than a cent more or less than its exact proportion, and no more than is left on it. A credit by lines is refused just when it names a line twice, one that isn't on the invoice, or one for more than is left (src/credits.stet).
 - A statement releases, line by line and at each one's rate, all the new cash of the undisputed lines that it's given, and none of a held one's. It takes off every credit, and never releases more of a line than that has collected. Its totals are the sums of its lines. It pays their share, less what the publisher owes back, and carries any shortfall forward (src/payouts.stet).
 
 The proofs stop at those functions. Loading the right lines for them in the right order and each only once, saving their answers, and offering a credit's freed cash to other lines are only tested.
@@ -78,6 +78,6 @@ The proofs stop at those functions. Loading the right lines for them in the righ
 
 **Only tested:**
 - The server as a whole. src/scenes/model.tests takes generated payments, applications, disputes, credits, fees and statements through it and through a model that moves one cent at a time. It compares refusals, entries, statements, balances, uncollected lines and both reports. Its lines reach 250 billion cents, but its payments and credits are under 100.
-- Which line gets the odd cent of a campaign's credit, and that a valid credit by lines is accepted.
+- Which lines get the odd cents of a campaign's credit.
 - Who may see and do what. src/scenes/privacy.tests checks that a publisher's replies are the same, byte for byte, when others on its invoice have different amounts, disputes, credits, fees or statements, as long as its own lines collect the same. It doesn't compare timing. NOTES.md says what a publisher can still work out.
 - Races, retries and crashes. The scripts in test/ and slow/ run the built program at its limits.

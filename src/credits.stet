@@ -96,6 +96,18 @@ fn too_large() -> error.Error {
 
 fn check_named(creditable: [Creditable], named: [CreditLine]) -> List<CreditLine> {
   claim if succeeds { result == named }
+
+  // A credit that names each line once, for no more than is left on it, is accepted.
+  claim if fails {
+    (any i in 0..named.size {
+      any j in 0..i { named[j].line_id == named[i].line_id }
+    })
+      or (any part in named { creditable.all(line => line.id != part.line_id) })
+      or (any part in named {
+        any line in creditable { line.id == part.line_id and part.cents > line.due_cents }
+      })
+  }
+
   claim if succeeds {
     every i in 0..named.size {
       every j in 0..i { named[j].line_id != named[i].line_id }
@@ -158,6 +170,22 @@ fn spread(creditable: [Creditable], campaign: Str, cents: PositiveCents) -> List
     }
   }
 
+  // No line of the campaign is passed over, unless its exact proportion is under a cent.
+  claim if succeeds {
+    every line in creditable {
+      if line.campaign == campaign and cents * line.due_cents >= left {
+        any part in result { is_fair(part, line, cents, left) }
+      }
+    }
+  }
+
+  // Nor does one get two parts.
+  claim if succeeds {
+    every id: Int {
+      result.count(part => part.line_id == id) <= creditable.count(line => line.id == id)
+    }
+  }
+
   named = creditable.filter(line => line.campaign == campaign)
   if named.is_empty() { fail invoices.unknown_campaign() }
 
@@ -171,6 +199,15 @@ fn spread(creditable: [Creditable], campaign: Str, cents: PositiveCents) -> List
   for i, share in shares {
     invariant parts.sum(part => part.cents) == shares[..i].sum(each => each.units)
     invariant every id: Int { credited_to(parts, id) <= due_on(named[..i], id) }
+    invariant every id: Int {
+      parts.count(part => part.line_id == id) <= named[..i].count(line => line.id == id)
+    }
+
+    invariant every line in named[..i] {
+      if cents * line.due_cents >= left {
+        any part in parts { is_fair(part, line, cents, left) }
+      }
+    }
 
     if share.units > 0 {
       parts.push(CreditLine { line_id: named[i].id, cents: share.units })
