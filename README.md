@@ -74,7 +74,7 @@ The proofs stop at those functions. Loading the right lines for them in the righ
 
 **Checked at run time:**
 - Before a credit takes cash from a line, the line's entries have to lead without a break from nothing to its total. The proof about credits relies on that.
-- Before each commit, Postgres checks that each payment equals its shares, fees and unapplied cash, that cash stays with its buyer, and that no line collects more than is due. It checks that just the disputed lines are held, and that they take and release no new cash. It checks that a statement has only its own publisher's collected cash, follows the last in number and balance, and never changes or gains a line. It lets no payment, line or entry be deleted (src/database.stet).
+- Before each commit, Postgres checks that each payment equals its shares, fees and unapplied cash, that cash stays with its buyer, and that no line collects more than is due. It checks that just the disputed lines are held, and that they take and release no new cash. It checks that a new credit equals its lines. It checks that a statement has only its own publisher's collected cash, leaves out no credit and no undisputed cash, follows the last in number and balance, and never changes or gains a line. It lets no payment, line or entry be deleted (src/database.stet).
 
 **Only tested:**
 - The server as a whole. src/scenes/model.tests takes generated payments, applications, disputes, credits, fees and statements through it and through a model that moves one cent at a time. It compares refusals, entries, statements, balances, uncollected lines and both reports. Its lines reach 250 billion cents, but its payments and credits are under 100.

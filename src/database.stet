@@ -318,5 +318,20 @@ pub Migrations is db.Schema {
           alter constraint statement_line_publisher_id_number_fkey deferrable initially deferred
         """,
     ),
+    db_rules.on_insert(
+      "statement_leaves_no_line_out",
+      "statement",
+      """
+        not exists (
+          select 1 from line
+          where publisher_id = new.publisher_id
+            and (collected_cents < stated_cents or (collected_cents > stated_cents and not is_held)))
+        """,
+    ),
+    db_rules.on_insert(
+      "credit_equals_its_lines",
+      "credit",
+      "new.cents = (select sum(cents) from credit_line where credit_id = new.id)",
+    ),
   ]
 }

@@ -131,3 +131,32 @@ test "the database refuses to lose a record, or to add to a closed statement" {
     for (write, rule) in cases { expect refusal_of(write).contains(rule) }
   })
 }
+
+test "the database refuses a statement or a credit that leaves something out" {
+  with_server(() => {
+    ads = small_exchange()
+    _ = created(pay(ads, "wire 1", 1000))
+    only_first_line: Sql = """
+      with closed as (insert into statement values (1, 1, now(), 600, 120, 480, 0, 480, 0)),
+        added as (insert into statement_line values (1, 1, 1, 600, 120, 480))
+      update line set stated_cents = 600 where id = 1
+      """
+    expect refusal_of(only_first_line).contains("statement_leaves_no_line_out")
+
+    // Now line 4 has new cash, and line 3 is held and has a credit to take off.
+    later = exchange.add_invoice(ads.buyer, "INV-2", [(ads.news, "fall", 50)])
+    expect close(ads.news).status() == 201
+    _ = created(exchange.send_payment(ads.buyer, later, "wire 2", 50))
+    _ = created(dispute(ads.invoice, "D-1", line_ids: [3]))
+    _ = created(credit(ads.invoice, "CN-1", [(3, 100)]))
+    expect refusal_of("""
+      with closed as (insert into statement values (1, 2, now(), 50, 10, 40, 0, 40, 0)),
+        added as (insert into statement_line values (1, 2, 4, 50, 10, 40))
+      update line set stated_cents = 50 where id = 4
+      """)
+      .contains("statement_leaves_no_line_out")
+
+    expect refusal_of("insert into credit values (9, 1, 'CN-2', 'Bots', 5)")
+      .contains("credit_equals_its_lines")
+  })
+}
