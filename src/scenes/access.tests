@@ -19,22 +19,29 @@ fn set_up_publisher(name: Str) -> Customer {
   _ = created(exchange.send_payment(buyer, invoice, "first wire", 100))
   expect exchange.close(publisher).status() == 201
   on_account = created(exchange.send_payment(buyer, none, "second wire", 300))
-  expect exchange.apply_cash(on_account, invoice, name, 50).status() == 201
+  _ = created(exchange.send_payment(buyer, invoice, "third wire", 50))
   expect exchange.close(publisher).status() == 201
-  _ = created(exchange.dispute(invoice, "D-1", campaigns: [copy campaign, "other"]))
-  _ = created(exchange.credit_campaign(invoice, "CN-1", campaign, 550))
-  last_line = exchange.column("/invoices/{invoice}/lines", "id")[2]
-  _ = created(exchange.credit(invoice, "CN-2", [(last_line, 1), (last_line - 1, 1)]))
 
+  // The test has the admin revoke the first account's token.
+  _ = exchange.add_finance("spare")
+  clerk = exchange.add_finance("clerk")
   person = exchange.sign_in_to(publisher, name)
   for list in ["uncollected", "statements", "statements/1/lines"] {
     path = "/publishers/{publisher}/{list}"
     _ = person.get("{path}?after={person.get("{path}?limit=1").text_at("next")}")
   }
 
+  // These only work once, so they come last, and the publisher's people try them first.
+  line_ids = exchange.column("/invoices/{invoice}/lines", "id")
+  expect exchange.apply_cash(on_account, invoice, name, 50).status() == 201
+  _ = created(exchange.dispute(invoice, "D-1", campaigns: [copy campaign, "other"]))
+  _ = created(exchange.dispute(invoice, "D-2", line_ids: [line_ids[0], line_ids[1]]))
+  _ = created(exchange.credit_campaign(invoice, "CN-1", campaign, 550))
+  _ = created(exchange.credit(invoice, "CN-2", [(line_ids[2], 1), (line_ids[1], 1)]))
+
   Customer {
     people: [person],
-    staff: [admin(), exchange.add_finance("clerk")],
+    staff: [admin(), clerk],
     staff_only: [
       "/accounts/*",
       "/buyers/*",
