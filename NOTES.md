@@ -4,10 +4,14 @@
 SPEC.md is a short brief. Each of these has the answer that the program gives today.
 
 - **Who bears a credit that comes after the publisher was paid?** The publisher whose line it names, and the exchange gives back its fee. The share comes off that publisher's next statements. Until then it has been paid more than is collected for it, and nothing asks it to send money back.
+- **May the exchange pay out more than it has received?** After such a credit, yes. The freed cash pays the invoice's other lines, though it has been paid out once already. With two lines of 100 and a payment of 100, paying the first publisher its 50 and then crediting its line lets the second be paid 100, so 150 goes out. The alternative is to make the second wait until the first's 50 is recovered.
 - **How is a part payment shared?** In proportion, over the invoice's undisputed lines. A buyer can't choose which lines it pays, except by disputing the others.
 - **What does a dispute hold?** Both new cash and cash that's collected but isn't on a statement yet. It doesn't take back what a statement has already released.
+- **Should a dispute move cash that came before it?** It doesn't. If a buyer pays 900 of 1000 because it disputes a line of 100, and staff record the payment first, that line keeps 90 and the undisputed ones are 90 short until more is paid or the line is credited. So record the dispute first. The alternative is to move a disputed line's unreleased cash to the other lines.
 - **What is the fee?** A rate for each publisher, charged on collected cash only, and rounded down on each line.
-- **Can cash leave again?** No. The spec gives a collected cent three places to go, so there are no refunds, and a payment that bounces or was mistyped can't be reversed.
+- **Can cash leave again?** No. The spec gives a collected cent three places to go, so there are no refunds, and a payment that bounces or was mistyped can't be reversed. Nor can cash that was applied to the wrong invoice.
+- **Should an application have a reference?** It has only its `Idempotency-Key`, so one that's sent again after a day, or from another account, is applied again.
+- **Is ten minutes enough for any change?** One that needs longer fails on every try, and holds up the others each time. That would take a statement of about four million lines, or a dispute or a credit that moves some 1,500 payments on an invoice of 10,000. The alternative is to let those be done in parts.
 - **What may a publisher work out about a shared invoice?** It's shown none of the others' amounts. But its own lines are paid in proportion, so they tell it roughly what fraction of the invoice is paid, and a jump can hint at another's dispute or credit. Ids count up across the exchange, so the gaps between its line ids tell it how many lines others have.
 - **Is there more than one currency, or any tax?** No. Every amount is whole cents of one currency.
 

@@ -23,7 +23,7 @@ That starts a development database, unless DATABASE_URL names one. The server li
     api /reports/unpaid-invoices
 
 ## Routes
-Callers send a bearer token. Amounts are whole cents, and `fee_bps` is in hundredths of a percent. A list returns `items`, and a `next` to pass as `?after=` if there are more, and takes `?limit=`. An error has an `error` sentence, and a `code` if it's a 409 or a 422. A write that's sent again with the same `Idempotency-Key` header gets the first reply. A field with `?` is optional.
+Callers send a bearer token. Amounts are whole cents, and `fee_bps` is in hundredths of a percent. A list returns `items`, and a `next` to pass as `?after=` if there are more, and takes `?limit=`. An error has an `error` sentence, and a `code` if it's a 409 or a 422. A write that one account sends again within a day, with the same `Idempotency-Key` header, gets the first reply, or may get 503 while the first is still running. Issuing a token is the exception, and gives a new one each time. A field with `?` is optional.
 
 | The admin (ADMIN_TOKEN) | |
 |-|-|
@@ -59,7 +59,7 @@ Callers send a bearer token. Amounts are whole cents, and `fee_bps` is in hundre
 
 `GET /healthz` needs no token. NOTES.md has the finer rules, and the open questions.
 
-An invoice may have 10,000 lines, and an invoice, a payment or a credit may be for 10¹² cents. Changes of money take turns, and other requests don't wait for them. One on the largest invoice takes a second or two, and about 0.4 s more for each earlier payment whose cash it moves. A statement takes about 1.5 s for each 10,000 lines. A change that isn't done in ten minutes, counting its wait, is rolled back.
+An invoice may have 10,000 lines in 20 MiB of JSON, and an invoice, a payment or a credit may be for 10¹² cents. Changes of money take turns, and other requests don't wait for them. One on the largest invoice takes a second or two, and about 0.4 s more for each earlier payment whose cash it moves. A statement takes about 1.5 s for each 10,000 lines. A change that isn't done in ten minutes, counting its wait, is rolled back.
 
 ## How sure it is
 **Proved,** of the functions that work out the amounts, for every call that returns:
@@ -80,4 +80,4 @@ The proofs stop at those functions. Loading the right lines for them in the righ
 - The server as a whole. src/scenes/model.tests takes generated payments, applications, disputes, credits, fees and statements through it and through a model that moves one cent at a time. It compares refusals, entries, statements, balances, uncollected lines and both reports. Its lines reach 250 billion cents, but its payments and credits are under 100.
 - Which lines get the odd cents of a campaign's credit.
 - Who may see and do what. src/scenes/privacy.tests checks that a publisher's replies are the same, byte for byte, when others on its invoice have different amounts, disputes, credits, fees or statements, as long as its own lines collect the same. It doesn't compare timing. NOTES.md says what a publisher can still work out.
-- Races, retries and crashes. The scripts in test/ and slow/ run the built program at its limits.
+- Races, retries and crashes, and what happens while a change waits for its turn (src/scenes/turns.tests). The scripts in test/ and slow/ run the built program at its limits.

@@ -103,3 +103,17 @@ test "a retry doesn't apply cash twice, even if a reply is lost" {
     expect collected(ads.invoice) == [60, 30, 10]
   })
 }
+
+// NOTES.md asks the owner about this.
+test "an application's key is forgotten after a day, and a payment's reference isn't" {
+  with_server(() => {
+    ads = small_exchange()
+    wire = created(exchange.send_payment(ads.buyer, none, "wire 1", 800))
+    for (hours, unapplied) in [(0, 700), (23, 700), (2, 600)] {
+      scenarios.move_clock(1h * hours)
+      expect apply_cash(wire, ads.invoice, "a", 100).int_at("unapplied_cents") == unapplied
+    }
+
+    expect refusal(exchange.send_payment(ads.buyer, none, "wire 1", 800)) == "409 reference_taken"
+  })
+}

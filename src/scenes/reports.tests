@@ -51,3 +51,20 @@ test "the cash report accounts for every cent received" {
         + `"fee_cents":150,"unapplied_cents":150,"paid_out_cents":270}`
   })
 }
+
+// NOTES.md asks the owner about this.
+test "after a late credit, more can be paid out than was received, until it's recovered" {
+  with_server(() => {
+    (buyer, news, blog) =
+      (exchange.add_buyer("Acme"), add_publisher("Daily News", 0), add_publisher("Food Blog", 0))
+    invoice = add_invoice(buyer, "INV-1", [(news, "spring", 100), (blog, "spring", 100)])
+    _ = created(exchange.send_payment(buyer, invoice, "wire 1", 100))
+    expect close(news).int_at("payout_cents") == 50
+    _ = created(credit(invoice, "CN-1", [(1, 100)]))
+    expect close(blog).int_at("payout_cents") == 100
+
+    cash = admin().get("/reports/cash")
+    expect (cash.int_at("received_cents"), cash.int_at("paid_out_cents")) == (100, 150)
+    expect exchange.balance(news) == [0, 0, 0, -50, 50]
+  })
+}
