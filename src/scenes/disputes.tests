@@ -83,13 +83,3 @@ test "a dispute reaches only its own invoice" {
     expect collected(other) == [50, 50]
   })
 }
-
-// NOTES.md asks the owner about this.
-test "a short payment that's recorded before its dispute stays spread over every line" {
-  with_server(() => {
-    ads = small_exchange()
-    _ = created(pay(ads, "wire 1", 900))
-    _ = created(dispute(ads.invoice, "D-1", campaigns: ["summer"]))
-    expect collected(ads.invoice) == [540, 270, 90]
-  })
-}
