@@ -27,7 +27,10 @@ data ModelLine {
 fn ModelLine.share_of(self, cents: Int) -> Int { cents - cents * @fee_bps / 10_000 }
 
 data ModelPayment { buyer: Int, invoice: Int?, cents: Int, unapplied: Int }
-data ModelDispute { invoice: Int, lines: List<Int>, is_open: Bool = true }
+
+// One cent of a payment, which came to a line or, if `cents` is -1, left it.
+data Move { line: Int, payment: Int, cents: Int }
+data ModelDispute { invoice: Int, lines: List<Int>, is_open: Bool = true, moves: List<Move> = [] }
 
 // Each of `lines` is a line's id, and its cash, fee and share.
 data ModelStatement { publisher: Int, lines: List<List<Int>>, payout: Int, carried_forward: Int }
@@ -77,6 +80,42 @@ fn Model.offer(edit self, payment: Int, invoice: Int, cents: Int) -> Int {
   }
 
   cents
+}
+
+// Returns the most paid of the held lines that have unreleased cash, and in a tie the later.
+fn Model.next_to_give(self, invoice: Int) -> Int? {
+  var best: Int? = none
+  for i, line in @lines {
+    if line.invoice != invoice or not @is_held(i) or line.cents.size <= line.stated { continue }
+    if best is some(at) and @lines[at].cents.size * line.due > line.cents.size * @lines[at].due {
+      continue
+    }
+
+    best = i
+  }
+
+  best
+}
+
+fn Model.move_held_cash(edit self, dispute: Int) {
+  invoice = @disputes[dispute].invoice
+  undisputed = @lines_of(invoice).filter(at => not @is_held(at))
+  var freed = List<Int>()
+  for _ in 0..undisputed.sum(at => @lines[at].due - @lines[at].cents.size) {
+    line = @next_to_give(invoice) else break
+    payment = @lines[line].cents.pop() else panic("it was chosen for having cash")
+    @payments[payment].unapplied += 1
+    @disputes[dispute].moves.push(Move { line, payment, cents: -1 })
+    freed.push(payment)
+  }
+
+  for payment in freed.sorted() {
+    before = @lines.map(line => line.cents.size)
+    expect @offer(payment, invoice, 1) == 1
+    for line in undisputed.filter(at => @lines[at].cents.size > before[at]) {
+      @disputes[dispute].moves.push(Move { line, payment, cents: 1 })
+    }
+  }
 }
 
 // Each of `parts` is a line and the cents to credit it.
@@ -248,7 +287,9 @@ fn Model.try_dispute(
 
   lines = named + @lines_of(invoice, campaigns)
   expect reply.status() == if lines.is_empty() { 400 } else { 201 }
-  if not lines.is_empty() { @disputes.push(ModelDispute { invoice, lines }) }
+  if lines.is_empty() { return }
+  @disputes.push(ModelDispute { invoice, lines })
+  @move_held_cash(@disputes.size - 1)
 }
 
 fn Model.try_resolving(edit self, dispute: Int) {
@@ -258,6 +299,8 @@ fn Model.try_resolving(edit self, dispute: Int) {
   for i in positions(@payments, payment => payment.invoice == invoice) {
     _ = @offer(i, invoice, @payments[i].unapplied)
   }
+
+  @move_held_cash(dispute)
 }
 
 fn Model.try_credit(edit self, invoice: Int, picks: Parts, reference: Str) {
@@ -296,10 +339,10 @@ fn Model.try_campaign_credit(
 
 // Returns some fields of each item of a list, with a Bool as 0 or 1. Its pages are short, so that
 // one which loses or repeats an item is noticed too.
-fn rows(path: Str, fields: [Str]) -> List<List<Int>> {
+fn rows(path: Str, fields: [Str], filter: Str = "") -> List<List<Int>> {
   var found = List<List<Int>>(), after = ""
   loop {
-    page = json.parse(admin().get("{path}?limit=5&after={after}").body)
+    page = json.parse(admin().get("{path}?{filter}limit=5&after={after}").body)
     for item in page.at("items").items() {
       found.push(fields.map(name => item.at(name).as_int() else Int(item.at(name).bool())))
     }
@@ -344,6 +387,20 @@ fn Model.compare_entries(self) {
       expect own.sum(entry => entry[2]) == cents.size
       expect own.sum(entry => entry[3]) == cents.sum(i => line.share_of(i + 1) - line.share_of(i))
     }
+  }
+}
+
+// A dispute's entries have just the cents that it moved, on both sides.
+fn Model.compare_moves(self) {
+  fields = ["dispute_id", "line_id", "payment_id", "collected_cents"]
+  for i, dispute in @disputes {
+    listed = rows("/entries", fields, "dispute_id={i + 1}&")
+    by_the_cent = listed.flat_map(entry => {
+      List.filled(entry[3].abs(), (entry[0], entry[1], entry[2], entry[3].sign()))
+    })
+
+    expect by_the_cent.sorted()
+      == dispute.moves.map(move => (i + 1, move.line + 1, move.payment + 1, move.cents)).sorted()
   }
 }
 
@@ -396,6 +453,7 @@ fn Model.compare_unpaid_invoices(self) {
 
 fn Model.compare_reports(self) {
   @compare_entries()
+  @compare_moves()
   for publisher in 0..2 { @compare_publisher(publisher) }
   @compare_unpaid_invoices()
 
@@ -509,6 +567,27 @@ test "the server agrees with the model through a new fee, cash on account and wi
     :resolve(0),
     :credit(2, [(2, 9), (0, 13)]),
     :credit_campaign(3, :spring, 1),
+    :close(0),
+    :close(1),
+  ])
+}
+
+test "the server agrees with the model as cash leaves lines, comes back and is credited" {
+  compare([
+    :pay(0, 30),
+    :close(1),
+    :pay(0, 25),
+    :pay(0, 35),
+    :dispute(0, [], [1, 2]),
+    :dispute(0, [], [0]),
+    :resolve(0),
+    :close(1),
+    :pay(0, 9),
+    :resolve(0),
+    :pay(0, 6),
+    :credit(0, [(1, 20)]),
+    :dispute(0, [:spring], []),
+    :credit(0, [(0, 65), (2, 5)]),
     :close(0),
     :close(1),
   ])
