@@ -333,5 +333,28 @@ pub Migrations is db.Schema {
       "credit",
       "new.cents = (select sum(cents) from credit_line where credit_id = new.id)",
     ),
+    // The table may be large and in use, so its rows are checked and indexed in steps of their own.
+    db.step(
+      "add_entry_dispute",
+      """
+        alter table entry
+          add dispute_id bigint,
+          add constraint entry_dispute_id_fkey foreign key (dispute_id) references dispute not valid,
+          drop constraint entry_check1,
+          add constraint entry_check1
+            check (collected_cents > 0 or credit_id is not null or dispute_id is not null) not valid
+        """,
+    ),
+    db.step(
+      "validate_entry_dispute",
+      "alter table entry validate constraint entry_dispute_id_fkey, validate constraint entry_check1",
+    ),
+    db.step(
+      "index_entry_by_dispute",
+      """
+        create index concurrently if not exists entry_by_dispute
+        on entry (dispute_id, id) where dispute_id is not null
+        """,
+    ),
   ]
 }

@@ -84,11 +84,12 @@ fn open_dispute(
   held = named.map(line => DisputeLine { dispute_id: id, line_id: line.id })
   _ = tx.insert_all(keeper.dispute_lines(), held)
   update_holds(keeper, edit tx, id)
+  ledger.move_held_cash(keeper, edit tx, invoice_id, id)
   Created(show_dispute(keeper.staff, edit tx, id))
 }
 
-// Lifts the hold, and offers the lines any cash that was sent for the invoice in the meantime. If
-// the buyer was right, staff issue a credit first.
+// Lifts the hold, and offers the lines any cash that was sent for the invoice in the meantime, and
+// then any that other disputes hold. If the buyer was right, staff issue a credit first.
 fn resolve(keeper: Bookkeeper, edit tx: Tx, id: Id<Disputes>) -> Dispute {
   dispute = show_dispute(keeper.staff, edit tx, id)
   if dispute.resolved_at is not none {
@@ -103,6 +104,7 @@ fn resolve(keeper: Bookkeeper, edit tx: Tx, id: Id<Disputes>) -> Dispute {
     where invoice_id = {dispute.invoice_id} and unapplied_cents > 0 order by id
     """)
   _ = ledger.apply(keeper, edit tx, dispute.invoice_id, waiting)
+  ledger.move_held_cash(keeper, edit tx, dispute.invoice_id, id)
   show_dispute(keeper.staff, edit tx, id)
 }
 

@@ -129,12 +129,10 @@ fn entry_for(line: Line, payment_id: Int, new_total: Cents) -> Entry {
 fn Entry.began_at(self) -> Int { @line_total_cents - @split.collected_cents }
 
 // Whether `history` could be all of the line's entries, oldest first. Each begins where the last
-// ended, and cash only ever went back from a line that was then paid in full.
+// ended.
 pub fn is_history_of(history: [Entry], line: Line) -> Bool {
-  total_after(history, history.size) == line.collected_cents and every at, entry in history {
-    entry.began_at() == total_after(history, at)
-      and (entry.split.collected_cents > 0 or entry.line_total_cents >= line.due_cents())
-  }
+  total_after(history, history.size) == line.collected_cents
+    and every at, entry in history { entry.began_at() == total_after(history, at) }
 }
 
 fn total_after(history: [Entry], count: Size) -> Cents {
@@ -142,13 +140,13 @@ fn total_after(history: [Entry], count: Size) -> Cents {
 }
 
 // Number a line's cents in the order that they came. This is how many of those above `low` and up
-// to `high` came from one payment.
+// to `high` came from one payment. If a cent left and another took its place, only that one counts.
 pub spec fn brought_by(history: [Entry], payment_id: Int, low: Int, high: Int) -> Int {
-  history.sum(entry => {
-    began_at = entry.line_total_cents - entry.split.collected_cents
-    overlap = max(min(entry.line_total_cents, high) - max(began_at, low), 0)
-    if entry.payment_id == payment_id { overlap } else { 0 }
-  })
+  last = history.last() else return 0
+  began_at = last.line_total_cents - last.split.collected_cents
+  overlap = max(min(last.line_total_cents, high) - max(began_at, low), 0)
+  brought_by(history[..history.size - 1], payment_id, low, min(began_at, high))
+    + if last.payment_id == payment_id { overlap } else { 0 }
 }
 
 // The cash that some entries take from one payment, less what they give back to it.
@@ -156,50 +154,44 @@ pub spec fn taken_from(entries: [Entry], payment_id: Int) -> Int {
   entries.sum(entry => if entry.payment_id == payment_id { entry.split.collected_cents } else { 0 })
 }
 
-// Lowers what's due on a line, and returns the entries that give back whatever it has collected
-// beyond that. `history` is all of the line's entries, oldest first. The newest cash goes back
-// first, so each payment gets back the very fee and share that it brought.
-pub fn credit(edit line: Line, cents: Cents, history: [Entry]) -> List<Entry> {
-  require cents <= line.due_cents()
+// Whether `entries` give back just the cash that `line` has beyond `kept`, with its fee and share.
+pub spec fn gives_back(entries: [Entry], line: Line, kept: Int, history: [Entry]) -> Bool {
+  distributed(entries) == kept - line.collected_cents
+    and shares_for(entries, line.id)
+      == share_of(kept, line.fee_bps) - share_of(line.collected_cents, line.fee_bps)
+    and (every entry in entries {
+      entry.line_id == line.id
+        and entry.split.share_cents <= 0
+        and entry.split.fee_cents <= 0
+        and entry.split.collected_cents < 0
+        and entry.split.moves(
+          entry.line_total_cents - entry.split.collected_cents,
+          entry.line_total_cents,
+          line.fee_bps,
+        )
+    })
+    // Each payment gets back just the cents that it brought above the line's new total.
+    and every id: Int {
+      taken_from(entries, id) == -brought_by(history, id, kept, line.collected_cents)
+    }
+}
+
+// Returns the entries that give back whatever a line has collected beyond `kept`. `history` is all
+// of the line's entries, oldest first. The newest cash goes back first, so each payment gets back
+// the very fee and share that it brought.
+pub fn take_back(edit line: Line, kept: Cents, history: [Entry]) -> List<Entry> {
+  require kept <= line.collected_cents
   require is_history_of(history, line)
-  claim line == Line {
-    ..old line,
-    credited_cents: old line.credited_cents + cents,
-    collected_cents: min(old line.collected_cents, (old line).due_cents() - cents),
-  }
+  claim line == Line { ..old line, collected_cents: kept }
+  claim gives_back(result, old line, kept, history)
 
-  claim distributed(result) == line.collected_cents - old line.collected_cents
-  claim every entry in result {
-    entry.line_id == line.id and entry.split.share_cents <= 0 and entry.split.fee_cents <= 0
-  }
-
-  claim every entry in result {
-    entry.split.collected_cents < 0
-      and entry.split.moves(
-        entry.line_total_cents - entry.split.collected_cents,
-        entry.line_total_cents,
-        line.fee_bps,
-      )
-  }
-
-  claim shares_for(result, line.id)
-    == share_of(line.collected_cents, line.fee_bps)
-      - share_of(old line.collected_cents, line.fee_bps)
-
-  // Each payment gets back just the cents that it brought above the line's new total.
-  claim every id: Int {
-    taken_from(result, id)
-      == -brought_by(history, id, line.collected_cents, old line.collected_cents)
-  }
-
-  kept = min(line.collected_cents, line.due_cents() - cents)
   var entries = List<Entry>()
   spec start = line
   for at, earlier in reverse history {
-    invariant line.collected_cents
-      == max(kept, min(total_after(history, at), start.collected_cents))
+    invariant kept <= line.collected_cents <= max(kept, total_after(history, at))
     invariant every id: Int {
-      taken_from(entries, id) == -brought_by(history[at..], id, kept, start.collected_cents)
+      taken_from(entries, id) - brought_by(history[..at], id, kept, line.collected_cents)
+        == -brought_by(history, id, kept, start.collected_cents)
     }
 
     // An entry that was itself a reversal, or has been reversed, began at or above today's total.
@@ -210,6 +202,22 @@ pub fn credit(edit line: Line, cents: Cents, history: [Entry]) -> List<Entry> {
     }
   }
 
+  entries
+}
+
+// Lowers what's due on a line, and takes back whatever it has collected beyond that.
+pub fn credit(edit line: Line, cents: Cents, history: [Entry]) -> List<Entry> {
+  require cents <= line.due_cents()
+  claim line == Line {
+    ..old line,
+    credited_cents: old line.credited_cents + cents,
+    collected_cents: min(old line.collected_cents, (old line).due_cents() - cents),
+  }
+
+  claim gives_back(result, old line, line.collected_cents, history)
+
+  kept = min(line.collected_cents, line.due_cents() - cents)
+  entries = take_back(edit line, kept, history)
   line.credited_cents += cents
   entries
 }

@@ -27,6 +27,14 @@ test "a credit cancels what's unpaid, and then gives back the newest cash" {
   expect moved(credit(edit lines[0], 40, history)) == [(7, -40)]
 }
 
+test "cash that took the place of moved cash goes back to its own payment" {
+  var lines: List<Line> = [Line { id: 1, fee_bps: 1500, billed_cents: 100 }]
+  var history = apply(edit lines, Cash { payment_id: 7, cents: 50 })
+  history.append(take_back(edit lines[0], 20, history))
+  history.append(apply(edit lines, Cash { payment_id: 8, cents: 10 }))
+  expect moved(credit(edit lines[0], 95, history)) == [(8, -10), (7, -15)]
+}
+
 test "a history with an entry missing or out of order isn't the line's" {
   var lines: List<Line> = [Line { id: 1, fee_bps: 1500, billed_cents: 100 }]
   first = apply(edit lines, Cash { payment_id: 7, cents: 50 })
@@ -38,7 +46,7 @@ test "a history with an entry missing or out of order isn't the line's" {
 }
 
 type Payer = Int where 1 <= it <= 3
-type Step = pay(Payer, u8) | credit(u8)
+type Step = pay(Payer, u8) | credit(u8) | move(u8)
 
 test "crediting a line in full undoes each payment's fee and share" (steps: List<Step>) {
   var lines: List<Line> = [Line { id: 1, fee_bps: 3333, billed_cents: 600 }]
@@ -49,6 +57,10 @@ test "crediting a line in full undoes each payment's fee and share" (steps: List
       :credit(cents) => {
         allowed = min(Int(cents), lines[0].due_cents())
         credit(edit lines[0], allowed, history)
+      }
+      :move(cents) => {
+        kept = max(lines[0].collected_cents - cents, 0)
+        take_back(edit lines[0], kept, history)
       }
     })
 

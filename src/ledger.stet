@@ -5,27 +5,30 @@ import server/db { Page, Tx }
 import server/http
 import server/row_ids { Id }
 import server/verbs { Verbs }
-import ./access { Bookkeeper, Credits, Finance, Invoices }
+import ./access { Bookkeeper, Credits, Disputes, Finance, Invoices }
 import ./entries { Cash, Entry }
 import ./fields { Paging }
 import ./lines { Line }
 import ./money { PositiveCents }
+import ./pro_rata
 
 pub fn add_routes(edit router: access.Router) { router.read("GET /entries", list_entries) }
 
-// Pays an invoice's lines from each of `offers` in turn, and returns how much they took. If it was
-// a credit that freed the cash, the entries name that.
+// The credit or the dispute that took an entry's cash from a line, if either did.
+pub data Cause is Row { credit_id: Id<Credits>? = none, dispute_id: Id<Disputes>? = none }
+
+// Pays an invoice's lines from each of `offers` in turn, and returns how much they took.
 pub fn apply(
   keeper: Bookkeeper,
   edit tx: Tx,
   invoice_id: Id<Invoices>,
   offers: [Cash],
-  credit_id: Id<Credits>? = none,
+  cause: Cause = Cause {},
 ) -> Int {
   var invoice_lines = lines_of(keeper, edit tx, invoice_id), posted = Posted {}
   for cash in offers {
     if invoice_lines.all(line => line.collectible_cents() == 0) { break }
-    posted.add(keeper, edit tx, entries.apply(edit invoice_lines, cash), credit_id)
+    posted.add(keeper, edit tx, entries.apply(edit invoice_lines, cash), cause)
   }
 
   posted.update_totals(keeper, edit tx)
@@ -41,22 +44,16 @@ pub fn credit(
   credit_id: Id<Credits>,
   amounts: Map<Int, PositiveCents>,
 ) {
+  cause = Cause { credit_id }
   named = lines_of(keeper, edit tx, invoice_id).filter(line => amounts.has(line.id))
-  line_ids = amounts.keys()
-  var posted = Posted {}
-  for batch in named.chunks(lines_per_batch(keeper, edit tx, line_ids)) {
-    histories = histories_of(keeper, edit tx, batch.map(line => line.id))
-    var credited = copy batch, reversals = List<Entry>()
-    for edit line in credited {
-      cents = amounts.get(line.id) else panic("the line was chosen for having an amount")
-      reversals.append(entries.credit(edit line, cents, histories.get(line.id) else []))
-    }
-
-    posted.add(keeper, edit tx, reversals, credit_id)
-  }
 
   // The cash has to leave first, since a line may never have more than it's due.
-  posted.update_totals(keeper, edit tx)
+  freed = free_cash(keeper, edit tx, named, cause, (line, history) => {
+    cents = amounts.get(line.id) else panic("the line was chosen for having an amount")
+    entries.credit(edit line, cents, history)
+  })
+
+  line_ids = amounts.keys()
   tx.execute("""
     update {keeper.lines()}
     set credited_cents =
@@ -64,11 +61,58 @@ pub fn credit(
     where id = any({line_ids})
     """)
 
-  freed = posted.cents_by_payment.map((payment_id, cents) => Cash { payment_id, cents: -cents })
-  _ = apply(keeper, edit tx, invoice_id, freed.sorted_by(cash => cash.payment_id), credit_id)
+  _ = apply(keeper, edit tx, invoice_id, freed, cause)
 }
 
-// Returns how many of these lines' histories a credit can have in memory at once.
+// Moves unreleased cash from an invoice's held lines to its undisputed ones, as far as those are
+// unpaid. The entries name the dispute that has just been opened or resolved.
+pub fn move_held_cash(
+  keeper: Bookkeeper,
+  edit tx: Tx,
+  invoice_id: Id<Invoices>,
+  dispute_id: Id<Disputes>,
+) {
+  invoice_lines = lines_of(keeper, edit tx, invoice_id)
+  kept = Map.of(pro_rata.drain(invoice_lines), line => (line.id, line.collected_cents))
+  givers = invoice_lines.filter(line => kept.get(line.id) != some(line.collected_cents))
+  if givers.is_empty() { return }
+
+  cause = Cause { dispute_id }
+  freed = free_cash(keeper, edit tx, givers, cause, (line, history) => {
+    cents = kept.get(line.id) else panic("draining leaves no line out")
+    entries.take_back(edit line, cents, history)
+  })
+
+  _ = apply(keeper, edit tx, invoice_id, freed, cause)
+}
+
+// Saves the entries that `take_back` makes from each line and its history. Returns the cash that
+// they give back to each payment, oldest first.
+fn free_cash(
+  keeper: Bookkeeper,
+  edit tx: Tx,
+  givers: [Line],
+  cause: Cause,
+  take_back: fn(edit Line, [Entry]) -> List<Entry>,
+) -> List<Cash> {
+  var posted = Posted {}
+  for batch in givers.chunks(lines_per_batch(keeper, edit tx, givers.map(line => line.id))) {
+    histories = histories_of(keeper, edit tx, batch.map(line => line.id))
+    var changed = copy batch, reversals = List<Entry>()
+    for edit line in changed {
+      history = histories.get(line.id) else []
+      reversals.append(take_back(edit line, history))
+    }
+
+    posted.add(keeper, edit tx, reversals, cause)
+  }
+
+  posted.update_totals(keeper, edit tx)
+  freed = posted.cents_by_payment.map((payment_id, cents) => Cash { payment_id, cents: -cents })
+  freed.sorted_by(cash => cash.payment_id)
+}
+
+// Returns how many of these lines' histories a change can have in memory at once.
 fn lines_per_batch(keeper: Bookkeeper, edit tx: Tx, line_ids: [Int]) -> Int {
   longest = tx.one<Int>("""
     select count(*) from {keeper.entries()} where line_id = any({line_ids})
@@ -89,19 +133,19 @@ fn histories_of(keeper: Bookkeeper, edit tx: Tx, line_ids: [Int]) -> Map<Int, Li
 // The order decides which line gets an odd cent, so it has to be the same for each payment.
 fn lines_of(keeper: Bookkeeper, edit tx: Tx, invoice_id: Id<Invoices>) -> List<Line> {
   tx.all<Line>("""
-    select id, fee_bps, billed_cents, credited_cents, collected_cents, is_held
+    select id, fee_bps, billed_cents, credited_cents, collected_cents, stated_cents, is_held
     from {keeper.lines()} where invoice_id = {invoice_id} order by id
     """)
 }
 
-data StoredEntry is Row { entry: Entry, credit_id: Id<Credits>? }
+data StoredEntry is Row { entry: Entry, cause: Cause }
 
 // What a change's entries have touched so far. There can be one for each line and payment, which is
 // too many to keep, so they're saved as they're made.
 type Posted { line_ids: Set<Int> = Set(), cents_by_payment: Map<Int, Int> = Map() }
 
-fn Posted.add(edit self, keeper: Bookkeeper, edit tx: Tx, new: [Entry], credit_id: Id<Credits>?) {
-  _ = tx.insert_all(keeper.entries(), new.map(entry => StoredEntry { entry, credit_id }))
+fn Posted.add(edit self, keeper: Bookkeeper, edit tx: Tx, new: [Entry], cause: Cause) {
+  _ = tx.insert_all(keeper.entries(), new.map(entry => StoredEntry { entry, cause }))
   for entry in new {
     @line_ids.add(entry.line_id)
     @cents_by_payment.get_or_insert(entry.payment_id, 0) += entry.split.collected_cents
@@ -130,6 +174,7 @@ data TracedEntry is Json, Row {
   id: Int,
   payment_id: Int,
   credit_id: Int?,
+  dispute_id: Int?,
   invoice_id: Int,
   line_id: Int,
   publisher_id: Int,
@@ -144,6 +189,7 @@ data TracedEntry is Json, Row {
 data EntryFilter is http.Query {
   payment_id: Int? = none,
   credit_id: Int? = none,
+  dispute_id: Int? = none,
   line_id: Int? = none,
 }
 
@@ -154,6 +200,7 @@ fn list_entries(staff: Finance, filter: EntryFilter, paging: Paging) -> Page<Tra
     """
   if filter.payment_id is some(id) { rows = rows.where("payment_id = {id}") }
   if filter.credit_id is some(id) { rows = rows.where("credit_id = {id}") }
+  if filter.dispute_id is some(id) { rows = rows.where("dispute_id = {id}") }
   if filter.line_id is some(id) { rows = rows.where("line_id = {id}") }
   db.page<TracedEntry>(rows, "id", paging.page())
 }

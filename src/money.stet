@@ -23,7 +23,7 @@ pub fn fee_on(collected: Cents, rate: FeeRate) -> Cents {
 pub spec fn fee_of(collected: Int, rate: Int) -> Int { collected * rate / 10_000 }
 pub spec fn share_of(collected: Int, rate: Int) -> Int { collected - fee_of(collected, rate) }
 
-// Some collected cash, and who it went to. All three are negative if a credit took it back.
+// Some collected cash, and who it went to. All three are negative if it left its line.
 pub data Split is Json, Row { collected_cents: Int, fee_cents: Int, share_cents: Int }
 
 // Whether this is just the cash, fee and share that take a line's total from `before` to `after`.

@@ -1,10 +1,10 @@
-// Shares a payment among an invoice's lines.
+// Shares a payment among an invoice's lines, and chooses the held lines that cash leaves.
 //
 // Rounding each payment's shares by itself would make the outcome depend on how the buyer split its
 // payments, and rounding the running total by largest remainders can take a cent back from a line.
 // So cash fills the lines as water fills connected vessels. A level is a fraction of what each line
 // is due, and a payment raises the level until it's used up. A line that's behind, as after a
-// dispute, catches up first.
+// dispute, catches up first. Cash leaves held lines as the level falls again.
 import ./lines { Line }
 import ./money { Cents, max_cents }
 
@@ -22,64 +22,81 @@ fn Mark.level_of(self, index: Int) -> Level {
   if index < @ahead { @level + 1 } else { @level }
 }
 
-// Returns what the line has collected once cash has reached `level`.
-fn filled(line: Line, level: Level) -> Cents {
-  claim line.collected_cents <= result <= line.due_cents()
+// What's due on a line, and the least and the most that it may be left with.
+data Vessel { due: Cents, least: Cents, most: Cents } where least <= most <= due
 
-  if line.is_held { return line.collected_cents }
-  max(line.collected_cents, Int(i128(line.due_cents()) * level / full))
+fn for_payment(line: Line) -> Vessel {
+  most = line.collected_cents + line.collectible_cents()
+  Vessel { due: line.due_cents(), least: line.collected_cents, most }
 }
 
-fn total_at(lines: [Line], level: Level) -> Int { lines.sum(line => filled(line, level)) }
+fn for_draining(line: Line) -> Vessel {
+  least = line.collected_cents - line.movable_cents()
+  Vessel { due: line.due_cents(), least, most: line.collected_cents }
+}
+
+// Returns what the vessel has once cash has reached `level`.
+fn filled(vessel: Vessel, level: Level) -> Cents {
+  claim vessel.least <= result <= vessel.most
+
+  Int(i128(vessel.due) * level / full).clamp(vessel.least, vessel.most)
+}
+
+fn total_at(vessels: [Vessel], level: Level) -> Int { vessels.sum(each => filled(each, level)) }
 
 pub spec fn collected(lines: [Line]) -> Int { lines.sum(line => line.collected_cents) }
 pub spec fn collectible(lines: [Line]) -> Int { lines.sum(line => line.collectible_cents()) }
+pub spec fn movable(lines: [Line]) -> Int { lines.sum(line => line.movable_cents()) }
 
-spec fn total_at_mark(lines: [Line], level: Level, ahead: Int) -> Int {
-  lines[..ahead].sum(line => filled(line, level + 1))
-    + lines[ahead..].sum(line => filled(line, level))
+spec fn total_at_mark(vessels: [Vessel], level: Level, ahead: Int) -> Int {
+  vessels[..ahead].sum(each => filled(each, level + 1))
+    + vessels[ahead..].sum(each => filled(each, level))
 }
 
-fn find_mark(lines: [Line], cents: Cents) -> Mark {
-  claim result.ahead <= lines.size
-  claim total_at_mark(lines, result.level, result.ahead)
-    == collected(lines) + min(cents, collectible(lines))
+// Returns where `cents` run out, if each vessel starts with its least.
+fn find_mark(vessels: [Vessel], cents: Int) -> Mark {
+  require cents >= 0
+  claim result.ahead <= vessels.size
+  claim total_at_mark(vessels, result.level, result.ahead)
+    == min(vessels.sum(each => each.least) + cents, vessels.sum(each => each.most))
 
-  goal = min(total_at(lines, 0) + cents, total_at(lines, full))
-  prove goal == collected(lines) + min(cents, collectible(lines))
+  goal = min(total_at(vessels, 0) + cents, total_at(vessels, full))
+  prove goal == min(vessels.sum(each => each.least) + cents, vessels.sum(each => each.most))
 
   var low: i128 = 0, high = full
   while high - low > 1 {
     invariant 0 <= low < high <= full
-    invariant total_at(lines, low) <= goal <= total_at(lines, high)
+    invariant total_at(vessels, low) <= goal <= total_at(vessels, high)
 
     middle = (low + high) / 2
-    if total_at(lines, middle) <= goal { low = middle } else { high = middle }
+    if total_at(vessels, middle) <= goal { low = middle } else { high = middle }
   }
 
-  var total = total_at(lines, low), ahead = 0
+  var total = total_at(vessels, low), ahead = 0
   while total < goal {
-    invariant 0 <= ahead <= lines.size and total <= goal
-    invariant total == total_at_mark(lines, low, ahead)
+    invariant 0 <= ahead <= vessels.size and total <= goal
+    invariant total == total_at_mark(vessels, low, ahead)
 
-    total += filled(lines[ahead], low + 1) - filled(lines[ahead], low)
+    total += filled(vessels[ahead], low + 1) - filled(vessels[ahead], low)
     ahead += 1
   }
 
   Mark { level: low, ahead }
 }
 
-fn fill_to(lines: [Line], mark: Mark) -> List<Line> {
-  require mark.ahead <= lines.size
+fn fill_to(lines: [Line], vessels: [Vessel], mark: Mark) -> List<Line> {
+  require mark.ahead <= lines.size, vessels.size == lines.size
   claim result.size == lines.size
   claim every i in 0..lines.size {
-    result[i] == Line { ..lines[i], collected_cents: filled(lines[i], mark.level_of(i)) }
+    result[i] == Line { ..lines[i], collected_cents: filled(vessels[i], mark.level_of(i)) }
   }
 
-  claim collected(result) == total_at_mark(lines, mark.level, mark.ahead)
+  claim collected(result) == total_at_mark(vessels, mark.level, mark.ahead)
 
-  lines[..mark.ahead].map(line => Line { ..line, collected_cents: filled(line, mark.level + 1) })
-    + lines[mark.ahead..].map(line => Line { ..line, collected_cents: filled(line, mark.level) })
+  List.filled_by(lines.size, i => Line {
+    ..lines[i],
+    collected_cents: filled(vessels[i], mark.level_of(i)),
+  })
 }
 
 // Returns the lines as they are once they've taken all that they can of `cents`.
@@ -105,8 +122,9 @@ pub fn pay(lines: [Line], cents: Cents) -> List<Line> {
     }
   }
 
-  mark = find_mark(lines, cents)
-  paid = fill_to(lines, mark)
+  vessels = lines.map(for_payment)
+  mark = find_mark(vessels, cents)
+  paid = fill_to(lines, vessels, mark)
   prove every i in 0..lines.size {
     every j in 0..lines.size {
       if paid[i].collected_cents > lines[i].collected_cents and not lines[j].is_held {
@@ -114,10 +132,51 @@ pub fn pay(lines: [Line], cents: Cents) -> List<Line> {
       }
     }
   } by {
-    filled_fairly(lines[i], mark.level_of(i), lines[j], mark.level_of(j))
+    filled_fairly(vessels[i], mark.level_of(i), vessels[j], mark.level_of(j))
   }
 
   paid
+}
+
+// Returns the lines as they are once the held ones have given up all the unreleased cash that the
+// undisputed ones can take.
+pub fn drain(lines: [Line]) -> List<Line> {
+  claim collected(result) == collected(lines) - min(movable(lines), collectible(lines))
+
+  // Only a held line gives, it keeps what its statements have, and nothing else changes.
+  claim result.size == lines.size
+  claim every i in 0..lines.size {
+    result[i] == Line { ..lines[i], collected_cents: result[i].collected_cents }
+      and result[i].collected_cents <= lines[i].collected_cents
+      and result[i].collected_cents >= min(lines[i].collected_cents, lines[i].stated_cents)
+      and (if not lines[i].is_held { result[i] == lines[i] })
+  }
+
+  // A line only keeps an unreleased cent if it's less paid than any other was when that gave its
+  // last, or as paid as a later one.
+  claim every i in 0..lines.size {
+    every j in 0..lines.size {
+      if result[i].movable_cents() > 0 and result[j].collected_cents < lines[j].collected_cents {
+        comes_first(result[i], result[j], wins_ties: i < j)
+      }
+    }
+  }
+
+  spare = lines.sum(line => line.movable_cents()) - lines.sum(line => line.collectible_cents())
+  vessels = lines.map(for_draining)
+  mark = find_mark(vessels, max(spare, 0))
+  drained = fill_to(lines, vessels, mark)
+  prove every i in 0..lines.size {
+    every j in 0..lines.size {
+      if drained[i].movable_cents() > 0 and drained[j].collected_cents < lines[j].collected_cents {
+        comes_first(drained[i], drained[j], wins_ties: i < j)
+      }
+    }
+  } by {
+    filled_fairly(vessels[i], mark.level_of(i), vessels[j], mark.level_of(j))
+  }
+
+  drained
 }
 
 // Whether the last cent of `taker` leaves it a smaller fraction paid than one more would `other`.
@@ -127,22 +186,17 @@ pub spec fn comes_first(taker: Line, other: Line, wins_ties: Bool) -> Bool {
   taken < passed_over or (taken == passed_over and wins_ties)
 }
 
-proof fn filled_fairly(taker: Line, a: Level, other: Line, b: Level) {
-  require filled(taker, a) > taker.collected_cents, not other.is_held, a <= b + 1
-  claim comes_first(
-    Line { ..taker, collected_cents: filled(taker, a) },
-    Line { ..other, collected_cents: filled(other, b) },
-    wins_ties: a > b,
-  )
+proof fn filled_fairly(taker: Vessel, a: Level, other: Vessel, b: Level) {
+  require filled(taker, a) > taker.least, filled(other, b) < other.most or other.most == other.due
+  claim if a <= b {
+    filled(taker, a) * other.due < (filled(other, b) + 1) * taker.due
+  }
 
-  levels_tell_apart(
-    filled(taker, a),
-    taker.due_cents(),
-    a,
-    filled(other, b) + 1,
-    other.due_cents(),
-    b,
-  )
+  claim if a <= b + 1 {
+    filled(taker, a) * other.due <= (filled(other, b) + 1) * taker.due
+  }
+
+  levels_tell_apart(filled(taker, a), taker.due, a, filled(other, b) + 1, other.due, b)
 }
 
 // One fraction is at most level `a`, and the other is above level `b`.
@@ -166,29 +220,30 @@ pub proof fn parts_equal_whole(lines: [Line], first: Cents, second: Cents) {
 
   // Both ways fill the lines to some mark. So one has at least as much on every line as the other,
   // and since their totals are equal, so are they.
-  first_mark = find_mark(lines, first)
+  vessels = lines.map(for_payment)
+  first_mark = find_mark(vessels, first)
   halfway = pay(lines, first)
-  second_mark = find_mark(halfway, second)
+  second_mark = find_mark(halfway.map(for_payment), second)
   parts = pay(halfway, second)
-  whole_mark = find_mark(lines, first + second)
+  whole_mark = find_mark(vessels, first + second)
   whole = pay(lines, first + second)
   parts_mark = if is_at_most(first_mark, second_mark) { second_mark } else { first_mark }
 
   prove every i in 0..lines.size {
-    parts[i].collected_cents == filled(lines[i], parts_mark.level_of(i))
+    parts[i].collected_cents == filled(vessels[i], parts_mark.level_of(i))
   } by {
-    filling_twice(lines[i], first_mark.level_of(i), second_mark.level_of(i))
+    filling_twice(vessels[i], first_mark.level_of(i), second_mark.level_of(i))
   }
 
   room_shrinks(lines, halfway)
   prove collected(parts) == collected(whole)  // Both ways take the same cash in all.
   if is_at_most(parts_mark, whole_mark) {
     prove every i in 0..lines.size { parts[i].collected_cents <= whole[i].collected_cents } by {
-      filling_twice(lines[i], parts_mark.level_of(i), whole_mark.level_of(i))
+      filling_twice(vessels[i], parts_mark.level_of(i), whole_mark.level_of(i))
     }
   } else {
     prove every i in 0..lines.size { whole[i].collected_cents <= parts[i].collected_cents } by {
-      filling_twice(lines[i], whole_mark.level_of(i), parts_mark.level_of(i))
+      filling_twice(vessels[i], whole_mark.level_of(i), parts_mark.level_of(i))
     }
   }
 }
@@ -197,9 +252,9 @@ spec fn is_at_most(a: Mark, b: Mark) -> Bool {
   a.level < b.level or (a.level == b.level and a.ahead <= b.ahead)
 }
 
-proof fn filling_twice(line: Line, a: Level, b: Level) {
-  claim if a <= b { filled(line, a) <= filled(line, b) }
-  claim filled(Line { ..line, collected_cents: filled(line, a) }, b) == filled(line, max(a, b))
+proof fn filling_twice(vessel: Vessel, a: Level, b: Level) {
+  claim if a <= b { filled(vessel, a) <= filled(vessel, b) }
+  claim filled(Vessel { ..vessel, least: filled(vessel, a) }, b) == filled(vessel, max(a, b))
 }
 
 proof fn room_shrinks(before: [Line], after: [Line]) {

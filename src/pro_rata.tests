@@ -29,6 +29,19 @@ test "a held line takes nothing, and catches up first afterward" {
   expect amounts_of(pay(lines, 80)) == [70, 70]
 }
 
+fn held(billed_cents: Cents, collected_cents: Cents, stated_cents: Cents = 0) -> Line {
+  Line { id: 0, fee_bps: 0, billed_cents, collected_cents, stated_cents, is_held: true }
+}
+
+// The most paid line gives first, and of two equal lines the later.
+expect amounts_of(drain(unpaid([50]) + [held(100, 90), held(200, 120)])) == [0, 53, 107]
+expect amounts_of(drain(unpaid([1]) + [held(10, 8), held(10, 8)])) == [0, 8, 7]
+
+// A line keeps what its statements have, which after a credit is all that it has.
+expect amounts_of(drain(unpaid([500]) + [held(100, 90, 70), held(50, 50, 80)])) == [0, 70, 50]
+expect amounts_of(drain([held(100, 90)])) == [90]
+expect drain([]).is_empty()
+
 data Sample { billed: u8, collected: u8, is_held: Bool }
 
 // The plain way to pay: each cent goes to the undisputed line for which it's the smallest fraction
@@ -85,4 +98,41 @@ test "large lines that are nearly alike are shared as if a cent at a time" (
   })
 
   expect pay(lines, cents) == pay_by_the_cent(lines, cents)
+}
+
+// The plain way to drain: each cent that's needed leaves the most paid of the held lines that have
+// one unreleased, and the latest of those.
+fn drain_by_the_cent(lines: [Line], needed: Int) -> List<Line> {
+  var drained = copy lines
+  for _ in 0..needed {
+    var best: Int? = none
+    for i, line in drained {
+      if not line.is_held or line.collected_cents <= line.stated_cents { continue }
+      if best is some(at)
+          and i128(drained[at].collected_cents) * line.billed_cents
+            > i128(line.collected_cents) * drained[at].billed_cents {
+        continue
+      }
+
+      best = i
+    }
+
+    if best is some(at) { drained[at].collected_cents -= 1 }
+  }
+
+  drained
+}
+
+test "held lines of any size give up cash as if a cent at a time" (
+  base: Cents,
+  samples: List<(u8, u8, u8)>,
+  needed: u8,
+) {
+  lines = unpaid([Int(needed)]) + samples.map(((extra, short, unreleased)) => {
+    billed = min(base + extra, max_cents)
+    collected = max(billed - short, 0)
+    held(billed, collected, max(collected - unreleased, 0))
+  })
+
+  expect drain(lines) == drain_by_the_cent(lines, needed)
 }

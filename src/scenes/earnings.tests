@@ -10,14 +10,14 @@ test "a balance follows earnings from uncollected to paid, and back" {
   with_server(() => {
     ads = small_exchange()
     expect balance(ads.news) == [560, 560, 0, 0, 0]
-    _ = created(pay(ads, "wire 1", 500))
-    expect balance(ads.news) == [560, 280, 0, 280, 0]
+    _ = created(pay(ads, "wire 1", 950))
+    expect balance(ads.news) == [560, 28, 0, 532, 0]
     _ = created(dispute(ads.invoice, "D-1", campaigns: ["summer"]))
-    expect balance(ads.news) == [560, 280, 40, 240, 0]
-    expect close(ads.news).int_at("payout_cents") == 240
-    expect balance(ads.news) == [560, 280, 40, 0, 240]
+    expect balance(ads.news) == [560, 40, 40, 480, 0]
+    expect close(ads.news).int_at("payout_cents") == 480
+    expect balance(ads.news) == [560, 40, 40, 0, 480]
     _ = created(credit(ads.invoice, "CN-1", [(1, 400)]))
-    expect balance(ads.news) == [240, 40, 40, -80, 240]
+    expect balance(ads.news) == [240, 40, 40, -320, 480]
   })
 }
 

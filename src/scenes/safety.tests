@@ -41,16 +41,18 @@ fn refusal_of(write: Sql) -> Text {
 test "the database refuses a write that would break a rule" {
   with_server(() => {
     ads = small_exchange()
-    _ = created(pay(ads, "wire 1", 500))
+    _ = exchange.add_invoice(ads.buyer, "INV-2", [(ads.news, "fall", 50)])
+    _ = created(pay(ads, "wire 1", 850))
     _ = created(exchange.send_payment(exchange.add_buyer("Bolt"), none, "wire 2", 500))
-    expect close(ads.news).status() == 201
     _ = created(dispute(ads.invoice, "D-1", line_ids: [2]))
+    expect close(ads.news).status() == 201
+    expect collected(ads.invoice) == [600, 150, 100]
 
     cases: List<(Sql, Str)> = [
       ("update payment set unapplied_cents = 1 where id = 1", "payment_adds_up"),
       ("update line set collected_cents = 301 where id = 1", "line_adds_up"),
       ("update line set collected_cents = 601 where id = 1", "line_unpaid_cents_check"),
-      ("update line set credited_cents = 1 where id = 1", "credits_add_up"),
+      ("update line set credited_cents = 1 where id = 4", "credits_add_up"),
       ("update line set is_held = true where id = 1", "only_disputed_lines_are_held"),
       ("update line set stated_cents = 0 where id = 1", "releases_add_up"),
       ("update entry set posted_at = now()", "entry_never_changes"),
@@ -62,16 +64,16 @@ test "the database refuses a write that would break a rule" {
       ),
       (
         """
-          with added as (insert into entry values (9, 1, 2, 5, 1, 4, 305)),
+          with added as (insert into entry values (9, 4, 2, 5, 1, 4, 5)),
             taken as (update payment set unapplied_cents = 495 where id = 2)
-          update line set collected_cents = 305 where id = 1
+          update line set collected_cents = 5 where id = 4
           """,
         "cash_stays_with_its_buyer",
       ),
       (
         """
           with added as (insert into entry values (9, 2, 1, 10, 1, 9, 160)),
-            taken as (update payment set cents = 510 where id = 1)
+            taken as (update payment set cents = 860 where id = 1)
           update line set collected_cents = 160 where id = 2
           """,
         "held_line_takes_no_cash",
