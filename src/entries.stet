@@ -178,8 +178,9 @@ pub spec fn gives_back(entries: [Entry], line: Line, kept: Int, history: [Entry]
 
 // Returns the entries that give back whatever a line has collected beyond `kept`. `history` is all
 // of the line's entries, oldest first. The newest cash goes back first, so each payment gets back
-// the very fee and share that it brought.
-pub fn take_back(edit line: Line, kept: Cents, history: [Entry]) -> List<Entry> {
+// the very fee and share that it brought. With `joins_runs`, a payment's cents that are next to
+// each other leave in one entry, even if they came in several.
+pub fn take_back(edit line: Line, kept: Cents, history: [Entry], joins_runs: Bool) -> List<Entry> {
   require kept <= line.collected_cents
   require is_history_of(history, line)
   claim line == Line { ..old line, collected_cents: kept }
@@ -196,10 +197,14 @@ pub fn take_back(edit line: Line, kept: Cents, history: [Entry]) -> List<Entry> 
 
     // An entry that was itself a reversal, or has been reversed, began at or above today's total.
     began_at = max(earlier.began_at(), kept)
-    if began_at < line.collected_cents {
-      entries.push(entry_for(line, earlier.payment_id, began_at))
-      line.collected_cents = began_at
+    if began_at >= line.collected_cents { continue }
+    if joins_runs and entries.last()?.payment_id == some(earlier.payment_id) {
+      run = entries.pop() else panic("there's a last entry")
+      line.collected_cents = run.began_at()
     }
+
+    entries.push(entry_for(line, earlier.payment_id, began_at))
+    line.collected_cents = began_at
   }
 
   entries
@@ -217,7 +222,7 @@ pub fn credit(edit line: Line, cents: Cents, history: [Entry]) -> List<Entry> {
   claim gives_back(result, old line, line.collected_cents, history)
 
   kept = min(line.collected_cents, line.due_cents() - cents)
-  entries = take_back(edit line, kept, history)
+  entries = take_back(edit line, kept, history, joins_runs: false)
   line.credited_cents += cents
   entries
 }

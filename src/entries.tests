@@ -30,9 +30,22 @@ test "a credit cancels what's unpaid, and then gives back the newest cash" {
 test "cash that took the place of moved cash goes back to its own payment" {
   var lines: List<Line> = [Line { id: 1, fee_bps: 1500, billed_cents: 100 }]
   var history = apply(edit lines, Cash { payment_id: 7, cents: 50 })
-  history.append(take_back(edit lines[0], 20, history))
+  history.append(take_back(edit lines[0], 20, history, joins_runs: true))
   history.append(apply(edit lines, Cash { payment_id: 8, cents: 10 }))
   expect moved(credit(edit lines[0], 95, history)) == [(8, -10), (7, -15)]
+}
+
+test "a payment's cents that are next to each other move in one entry, and a credit undoes each" {
+  var lines: List<Line> = [Line { id: 1, fee_bps: 1500, billed_cents: 100 }]
+  var history = List<Entry>()
+  for payment_id in [7, 8, 7, 7] {
+    history.append(apply(edit lines, Cash { payment_id, cents: 10 }))
+  }
+
+  var credited = copy lines[0]
+  expect moved(take_back(edit lines[0], 5, history, joins_runs: true))
+    == [(7, -20), (8, -10), (7, -5)]
+  expect moved(credit(edit credited, 95, history)) == [(7, -10), (7, -10), (8, -10), (7, -5)]
 }
 
 test "a history with an entry missing or out of order isn't the line's" {
@@ -60,7 +73,7 @@ test "crediting a line in full undoes each payment's fee and share" (steps: List
       }
       :move(cents) => {
         kept = max(lines[0].collected_cents - cents, 0)
-        take_back(edit lines[0], kept, history)
+        take_back(edit lines[0], kept, history, joins_runs: true)
       }
     })
 

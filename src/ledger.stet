@@ -80,7 +80,7 @@ pub fn move_held_cash(
   cause = Cause { dispute_id }
   freed = free_cash(keeper, edit tx, givers, cause, (line, history) => {
     cents = kept.get(line.id) else panic("draining leaves no line out")
-    entries.take_back(edit line, cents, history)
+    entries.take_back(edit line, cents, history, joins_runs: true)
   })
 
   _ = apply(keeper, edit tx, invoice_id, freed, cause)

@@ -1,10 +1,12 @@
 // Opening or resolving a dispute moves cash from an invoice's held lines to its unpaid ones.
 import keys
 import random
+import sql
+import tasks
 import server/scenarios
 import ./exchange {
-  SmallExchange, add_buyer, add_invoice, add_publisher, admin, close, collected, column, created,
-  credit, dispute, pay, refusal, resolve, send_payment, with_server,
+  SmallExchange, add_buyer, add_invoice, add_publisher, admin, balance, close, collected, column,
+  created, credit, dispute, pay, refusal, resolve, send_payment, with_server,
 }
 
 with scenarios, Keys, keys.KeyChecks = exchange.test_keys()
@@ -18,15 +20,193 @@ fn spring_and_summer() -> SmallExchange {
   SmallExchange { buyer, news, blog, invoice }
 }
 
+// Returns the line, payment, cash, fee and share of each of a dispute's entries.
+fn entries_of(dispute_id: Int) -> List<(Int, Int, Int, Int, Int)> {
+  page = admin().get("/entries?dispute_id={dispute_id}")
+  List.filled_by(page.int_at("items.size"), i => {
+    expect page.int_at("items.{i}.dispute_id") == dispute_id
+    fields = ["line_id", "payment_id", "collected_cents", "fee_cents", "share_cents"]
+    entry = fields.map(name => page.int_at("items.{i}.{name}"))
+    (entry[0], entry[1], entry[2], entry[3], entry[4])
+  })
+}
+
 test "a short payment that's recorded before its dispute pays the undisputed line in full" {
   with_server(() => {
     ads = spring_and_summer()
-    _ = created(pay(ads, "wire 1", 60_000))
+    wire = created(pay(ads, "wire 1", 60_000))
     expect collected(ads.invoice) == [36_000, 24_000]
 
-    _ = created(dispute(ads.invoice, "D-1", campaigns: ["summer"]))
+    id = created(dispute(ads.invoice, "D-1", campaigns: ["summer"]))
     expect close(ads.news).int_at("payout_cents") == 48_000
     expect collected(ads.invoice) == [60_000, 0]
+    expect entries_of(id) == [(2, wire, -24_000, -2400, -21_600), (1, wire, 24_000, 4800, 19_200)]
+    expect admin().get("/entries").body.count("dispute_id") == 2
+    expect balance(ads.blog) == [36_000, 36_000, 0, 0, 0]
+
+    fields = ["unpaid_cents", "held_up_cents", "disputed_cents", "publishers_waiting"]
+    expect fields.flat_map(name => column("/reports/unpaid-invoices", name))
+      == [40_000, 36_000, 36_000, 1]
+  })
+}
+
+test "cash that the undisputed lines don't need stays held, and none goes back on resolving" {
+  with_server(() => {
+    ads = spring_and_summer()
+    _ = created(pay(ads, "wire 1", 80_000))
+    id = created(dispute(ads.invoice, "D-1", campaigns: ["summer"]))
+    expect collected(ads.invoice) == [60_000, 20_000]
+    expect balance(ads.blog) == [36_000, 18_000, 18_000, 0, 0]
+    expect column("/payments", "unapplied_cents") == [0]
+
+    expect resolve(id).status() == 200
+    expect collected(ads.invoice) == [60_000, 20_000] and entries_of(id).size == 2
+    _ = created(pay(ads, "wire 2", 20_000))
+    expect close(ads.news).int_at("payout_cents") == 48_000
+    expect close(ads.blog).int_at("payout_cents") == 36_000
+  })
+}
+
+test "cash that a statement has released doesn't move" {
+  with_server(() => {
+    ads = spring_and_summer()
+    _ = created(pay(ads, "wire 1", 30_000))
+    expect close(ads.blog).int_at("payout_cents") == 10_800
+    wire = created(pay(ads, "wire 2", 30_000))
+    id = created(dispute(ads.invoice, "D-1", campaigns: ["summer"]))
+    expect collected(ads.invoice) == [48_000, 12_000]
+    expect entries_of(id) == [(2, wire, -12_000, -1200, -10_800), (1, wire, 12_000, 2400, 9600)]
+    expect balance(ads.blog) == [36_000, 25_200, 0, 0, 10_800]
+    expect refusal(close(ads.blog)) == "409 nothing_to_state"
+  })
+}
+
+test "the newest cash leaves first, the oldest arrives first, and each stays its payment's" {
+  with_server(() => {
+    ads = spring_and_summer()
+    (first, second) = (created(pay(ads, "wire 1", 50_000)), created(pay(ads, "wire 2", 25_000)))
+    expect collected(ads.invoice) == [45_000, 30_000]
+    id = created(dispute(ads.invoice, "D-1", campaigns: ["summer"]))
+    expect collected(ads.invoice) == [60_000, 15_000]
+    expect entries_of(id).map(entry => (entry.0, entry.1, entry.2))
+      == [(2, second, -10_000), (2, first, -5000), (1, first, 5000), (1, second, 10_000)]
+
+    _ = created(credit(ads.invoice, "CN-1", [(2, 40_000)]))
+    expect column("/payments", "unapplied_cents") == [15_000, 0]
+  })
+}
+
+fn three_lines(cents: Int) -> SmallExchange {
+  (buyer, news, blog) = (add_buyer("Acme"), add_publisher("Daily News"), add_publisher("Food Blog"))
+  lines = [(news, "spring", cents), (blog, "summer", cents), (blog, "summer", cents)]
+  SmallExchange { buyer, news, blog, invoice: add_invoice(buyer, "INV-1", lines) }
+}
+
+test "of two held lines that are equally paid, the later gives up a cent first" {
+  with_server(() => {
+    ads = three_lines(10)
+    _ = created(pay(ads, "wire 1", 25))
+    expect collected(ads.invoice) == [9, 8, 8]
+    _ = created(dispute(ads.invoice, "D-1", campaigns: ["summer"]))
+    expect collected(ads.invoice) == [10, 8, 7]
+  })
+}
+
+test "a line whose dispute is resolved takes cash from one that's still held" {
+  with_server(() => {
+    ads = three_lines(100)
+    wire = created(pay(ads, "wire 1", 240))
+    first = created(dispute(ads.invoice, "D-1", line_ids: [2]))
+    expect collected(ads.invoice) == [100, 40, 100]
+    second = created(dispute(ads.invoice, "D-2", line_ids: [3]))
+    expect collected(ads.invoice) == [100, 40, 100]
+
+    opening = entries_of(first)
+    expect resolve(first).status() == 200
+    expect collected(ads.invoice) == [100, 100, 40]
+    expect entries_of(first) == opening + [(3, wire, -60, -12, -48), (2, wire, 60, 12, 48)]
+    expect entries_of(second).is_empty()
+  })
+}
+
+test "resolving applies waiting cash before held cash moves, and only the move names it" {
+  with_server(() => {
+    ads = three_lines(100)
+    wire = created(pay(ads, "wire 1", 240))
+    id = created(dispute(ads.invoice, "D-1", line_ids: [2]))
+    _ = created(dispute(ads.invoice, "D-2", line_ids: [3]))
+    expect pay(ads, "wire 2", 50).int_at("unapplied_cents") == 50
+
+    opening = entries_of(id)
+    expect resolve(id).status() == 200
+    expect collected(ads.invoice) == [100, 100, 90]
+    expect entries_of(id) == opening + [(3, wire, -10, -2, -8), (2, wire, 10, 2, 8)]
+  })
+}
+
+test "nothing moves if every line is paid, or every line is held" {
+  with_server(() => {
+    ads = spring_and_summer()
+    _ = created(pay(ads, "wire 1", 100_000))
+    expect entries_of(created(dispute(ads.invoice, "D-1", campaigns: ["summer"]))).is_empty()
+    expect balance(ads.blog) == [36_000, 0, 36_000, 0, 0]
+
+    lines = [(ads.news, "spring", 60_000), (ads.blog, "summer", 40_000)]
+    other = add_invoice(ads.buyer, "INV-2", lines)
+    _ = created(send_payment(ads.buyer, other, "wire 2", 60_000))
+    expect entries_of(created(dispute(other, "D-1", campaigns: ["spring", "summer"]))).is_empty()
+    expect collected(other) == [36_000, 24_000]
+  })
+}
+
+test "a dispute, a payment and a statement that arrive together move no released cash" {
+  with_server(() => {
+    ads = spring_and_summer()
+    _ = created(pay(ads, "wire 1", 30_000))
+    first = each(0..3)
+    statuses = tasks.map_index(3, i => match (first + i) % 3 {
+      0 => dispute(ads.invoice, "D-1", campaigns: ["summer"]).status()
+      1 => pay(ads, "wire 2", 30_000).status()
+      else => close(ads.blog).status()
+    })
+
+    expect statuses.count(status => status == 201) >= 2
+    released = column("/publishers/{ads.blog}/statements", "collected_cents").sum()
+    expect collected(ads.invoice) == [60_000 - released, released]
+  })
+}
+
+// Three lines of 100 with 50 on each, and a dispute of the last that's from before cash moved.
+const older_dispute: Sql = """
+  with publisher as (insert into publisher (name, fee_bps) values ('Daily News', 0)),
+    buyer as (insert into buyer (name) values ('Acme')),
+    invoice as (insert into invoice (buyer_id, number, due_on) values (1, 'INV-1', '2027-03-31')),
+    lines as (
+      insert into line (
+        invoice_id, publisher_id, campaign, site, impressions, fee_bps, billed_cents,
+        collected_cents, is_held)
+      select 1, 1, 'spring', 'a.example', 1, 0, 100, 50, n = 3 from generate_series(1, 3) n),
+    payment as (
+      insert into payment (buyer_id, invoice_id, reference, received_on, cents, unapplied_cents)
+      values (1, 1, 'wire 1', '2027-02-01', 150, 0)),
+    entries as (
+      insert into entry (line_id, payment_id, collected_cents, fee_cents, share_cents, line_total_cents)
+      select n, 1, 50, 0, 50, 50 from generate_series(1, 3) n),
+    dispute as (insert into dispute (invoice_id, reference, reason) values (1, 'D-1', 'Late'))
+  insert into dispute_line values (1, 3)
+  """
+
+test "an older dispute moves nothing until another is opened on its invoice" {
+  steps_before_moves = 39
+  exchange.with_old_database(steps_before_moves, [older_dispute], () => {
+    _ = created(send_payment(1, 1, "wire 2", 20))
+    _ = created(credit(1, "CN-1", [(1, 10)]))
+    expect close(1).int_at("payout_cents") == 120
+    expect collected(1) == [60, 60, 50]
+
+    id = created(dispute(1, "D-2", line_ids: [2]))
+    expect collected(1) == [90, 60, 20]
+    expect entries_of(id) == [(3, 1, -30, 0, -30), (1, 1, 30, 0, 30)]
   })
 }
 
