@@ -72,11 +72,11 @@ pub fn move_held_cash(
   invoice_id: Id<Invoices>,
   dispute_id: Id<Disputes>,
 ) {
+  if not has_cash_to_move(keeper, edit tx, invoice_id) { return }
+
   invoice_lines = lines_of(keeper, edit tx, invoice_id)
   kept = Map.of(pro_rata.drain(invoice_lines), line => (line.id, line.collected_cents))
   givers = invoice_lines.filter(line => kept.get(line.id) != some(line.collected_cents))
-  if givers.is_empty() { return }
-
   cause = Cause { dispute_id }
   freed = free_cash(keeper, edit tx, givers, cause, (line, history) => {
     cents = kept.get(line.id) else panic("draining leaves no line out")
@@ -84,6 +84,16 @@ pub fn move_held_cash(
   })
 
   _ = apply(keeper, edit tx, invoice_id, freed, cause)
+}
+
+// This is several times quicker than loading a large invoice's lines.
+fn has_cash_to_move(keeper: Bookkeeper, edit tx: Tx, invoice_id: Id<Invoices>) -> Bool {
+  tx.one<Int>("""
+    select count(*) from {keeper.lines()} where invoice_id = {invoice_id}
+    having bool_or(is_held and collected_cents > stated_cents)
+      and bool_or(not is_held and unpaid_cents > 0)
+    """)
+    is not none
 }
 
 // Saves the entries that `take_back` makes from each line and its history. Returns the cash that

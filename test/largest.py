@@ -61,3 +61,24 @@ with running(int(os.environ["PORT"])) as server:
     timed("entries", lambda: server.get("/entries?payment_id=1"))
     assert timed("balance", lambda: server.get(f"/publishers/{publisher}/balance"))["payable_cents"] == -share
     assert timed("cash", lambda: server.get("/reports/cash"))["unapplied_cents"] == TOTAL
+
+    # All of a second invoice's cash moves to its first half, and then back to its second.
+    halves = [dict(line, campaign="spring" if i < LINES // 2 else "summer") for i, line in enumerate(lines)]
+    invoice = server.create("/invoices", **dict(heading, number="INV-2"), lines=halves)
+    path = f"/invoices/{invoice['id']}"
+    pay("wire 3", TOTAL // 2)
+
+    def hold(campaign):
+        return server.create(f"{path}/disputes", reference=campaign, reason="Late", campaigns=[campaign])
+
+    def held_cents():
+        return server.get(f"/publishers/{publisher}/balance")["held_cents"]
+
+    summer = timed("dispute that moves cash", lambda: hold("summer"))
+    assert held_cents() == 0
+    timed("dispute with nothing to move", lambda: hold("spring"))
+    assert held_cents() == sum(cents - cents * 1750 // 10_000 for cents in amounts[: LINES // 2])
+    timed("resolve that moves cash", lambda: server.expect(200, "POST", f"/disputes/{summer['id']}/resolve"))
+    assert held_cents() == 0
+    timed("dispute's entries", lambda: server.get(f"/entries?dispute_id={summer['id']}"))
+    assert server.get(path)["collected_cents"] == TOTAL // 2
