@@ -142,6 +142,8 @@ fn total_after(history: [Entry], count: Size) -> Cents {
 // Number a line's cents in the order that they came. This is how many of those above `low` and up
 // to `high` came from one payment. If a cent left and another took its place, only that one counts.
 pub spec fn brought_by(history: [Entry], payment_id: Int, low: Int, high: Int) -> Int {
+  claim if high <= low { result == 0 }
+
   last = history.last() else return 0
   began_at = last.line_total_cents - last.split.collected_cents
   overlap = max(min(last.line_total_cents, high) - max(began_at, low), 0)
@@ -190,6 +192,16 @@ pub fn take_back(edit line: Line, kept: Cents, history: [Entry], joins_runs: Boo
   spec start = line
   for at, earlier in reverse history {
     invariant kept <= line.collected_cents <= max(kept, total_after(history, at))
+    invariant line == Line { ..start, collected_cents: line.collected_cents }
+    invariant distributed(entries) == line.collected_cents - start.collected_cents
+    invariant shares_for(entries, line.id)
+      == share_of(line.collected_cents, line.fee_bps)
+        - share_of(start.collected_cents, line.fee_bps)
+    invariant every i, entry in entries {
+      entry.line_total_cents
+        == if i + 1 < entries.size { entries[i + 1].began_at() } else { line.collected_cents }
+    }
+
     invariant every id: Int {
       taken_from(entries, id) - brought_by(history[..at], id, kept, line.collected_cents)
         == -brought_by(history, id, kept, start.collected_cents)

@@ -123,6 +123,8 @@ pub fn pay(lines: [Line], cents: Cents) -> List<Line> {
   }
 
   vessels = lines.map(for_payment)
+  prove vessels.sum(each => each.least) == collected(lines)
+  prove vessels.sum(each => each.most) == collected(lines) + collectible(lines)
   mark = find_mark(vessels, cents)
   paid = fill_to(lines, vessels, mark)
   prove every i in 0..lines.size {
@@ -132,7 +134,7 @@ pub fn pay(lines: [Line], cents: Cents) -> List<Line> {
       }
     }
   } by {
-    filled_fairly(vessels[i], mark.level_of(i), vessels[j], mark.level_of(j))
+    filled_fairly(paid[i], vessels[i], mark.level_of(i), paid[j], vessels[j], mark.level_of(j))
   }
 
   paid
@@ -164,6 +166,8 @@ pub fn drain(lines: [Line]) -> List<Line> {
 
   spare = lines.sum(line => line.movable_cents()) - lines.sum(line => line.collectible_cents())
   vessels = lines.map(for_draining)
+  prove vessels.sum(each => each.least) == collected(lines) - movable(lines)
+  prove vessels.sum(each => each.most) == collected(lines)
   mark = find_mark(vessels, max(spare, 0))
   drained = fill_to(lines, vessels, mark)
   prove every i in 0..lines.size {
@@ -173,7 +177,14 @@ pub fn drain(lines: [Line]) -> List<Line> {
       }
     }
   } by {
-    filled_fairly(vessels[i], mark.level_of(i), vessels[j], mark.level_of(j))
+    filled_fairly(
+      drained[i],
+      vessels[i],
+      mark.level_of(i),
+      drained[j],
+      vessels[j],
+      mark.level_of(j),
+    )
   }
 
   drained
@@ -186,17 +197,21 @@ pub spec fn comes_first(taker: Line, other: Line, wins_ties: Bool) -> Bool {
   taken < passed_over or (taken == passed_over and wins_ties)
 }
 
-proof fn filled_fairly(taker: Vessel, a: Level, other: Vessel, b: Level) {
-  require filled(taker, a) > taker.least, filled(other, b) < other.most or other.most == other.due
-  claim if a <= b {
-    filled(taker, a) * other.due < (filled(other, b) + 1) * taker.due
-  }
+proof fn filled_fairly(
+  taker: Line,
+  first: Vessel,
+  a: Level,
+  other: Line,
+  second: Vessel,
+  b: Level,
+) {
+  require taker.collected_cents == filled(first, a), taker.due_cents() == first.due
+  require other.collected_cents == filled(second, b), other.due_cents() == second.due
+  require taker.collected_cents > first.least, a <= b + 1
+  require other.collected_cents < second.most or second.most == second.due
+  claim comes_first(taker, other, wins_ties: a > b)
 
-  claim if a <= b + 1 {
-    filled(taker, a) * other.due <= (filled(other, b) + 1) * taker.due
-  }
-
-  levels_tell_apart(filled(taker, a), taker.due, a, filled(other, b) + 1, other.due, b)
+  levels_tell_apart(taker.collected_cents, first.due, a, other.collected_cents + 1, second.due, b)
 }
 
 // One fraction is at most level `a`, and the other is above level `b`.
