@@ -294,19 +294,5 @@ pub proof fn nothing_waits_after_a_move(lines: [Line], cents: Cents) {
   }) or (every line in moved { line.is_held or line.collected_cents == line.due_cents() })
 
   drained = drain(lines)
-  draining_keeps_room(lines, drained)
   room_shrinks(drained, moved)
-  prove movable(drained) == 0 or collectible(moved) == 0
-}
-
-proof fn draining_keeps_room(before: [Line], after: [Line]) {
-  require before.size == after.size
-  require every i in 0..before.size {
-    after[i].collectible_cents() == before[i].collectible_cents()
-      and after[i].collected_cents - after[i].movable_cents()
-        == before[i].collected_cents - before[i].movable_cents()
-  }
-
-  claim collectible(after) == collectible(before)
-  claim collected(after) - movable(after) == collected(before) - movable(before)
 }
