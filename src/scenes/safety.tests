@@ -55,6 +55,7 @@ test "the database refuses a write that would break a rule" {
       ("update line set credited_cents = 1 where id = 4", "credits_add_up"),
       ("update line set is_held = true where id = 1", "only_disputed_lines_are_held"),
       ("update line set stated_cents = 0 where id = 1", "releases_add_up"),
+      ("insert into entry values (9, 1, 1, -10, -2, -8, 590)", "entry_check1"),
       ("update entry set posted_at = now()", "entry_never_changes"),
       ("update statement set closed_at = now()", "statement_never_changes"),
       ("update statement_line set number = 1", "statement_line_never_changes"),
