@@ -104,7 +104,6 @@ test "a retry doesn't apply cash twice, even if a reply is lost" {
   })
 }
 
-// NOTES.md asks the owner about this.
 test "an application's key is forgotten after a day, and a payment's reference isn't" {
   with_server(() => {
     ads = small_exchange()

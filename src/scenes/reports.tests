@@ -52,7 +52,6 @@ test "the cash report accounts for every cent received" {
   })
 }
 
-// NOTES.md asks the owner about this.
 test "after a late credit, more can be paid out than was received, until it's recovered" {
   with_server(() => {
     (buyer, news, blog) =
