@@ -198,6 +198,14 @@ pub Credits is row_ids.Table {
 pub type CreditLines {}
 CreditLines is tables.Shared { name = "credit_line" }
 
+pub type Corrections {}
+Corrections is tables.Shared { name = "correction" }
+
+pub Corrections is row_ids.Table {
+  Key = Int
+  fn column() -> row_ids.Column { Corrections.whole().ids_in("id") }
+}
+
 pub type Statements {}
 Statements is tables.Shared { name = "statement" }
 
@@ -217,6 +225,7 @@ pub fn disputes(_: Finance) -> sql.Rows<Disputes> { Disputes.rows().read_only() 
 pub fn dispute_lines(_: Finance) -> sql.Rows<DisputeLines> { DisputeLines.rows().read_only() }
 pub fn credits(_: Finance) -> sql.Rows<Credits> { Credits.rows().read_only() }
 pub fn credit_lines(_: Finance) -> sql.Rows<CreditLines> { CreditLines.rows().read_only() }
+pub fn corrections(_: Finance) -> sql.Rows<Corrections> { Corrections.rows().read_only() }
 pub fn statements(_: Finance) -> sql.Rows<Statements> { Statements.rows().read_only() }
 
 pub fn has_publisher(edit tx: Tx, id: Id<Publishers>) -> Bool {
@@ -233,6 +242,7 @@ pub fn Bookkeeper.disputes(self) -> Table<Disputes> { Disputes.rows() }
 pub fn Bookkeeper.dispute_lines(self) -> Table<DisputeLines> { DisputeLines.rows() }
 pub fn Bookkeeper.credits(self) -> Table<Credits> { Credits.rows() }
 pub fn Bookkeeper.credit_lines(self) -> Table<CreditLines> { CreditLines.rows() }
+pub fn Bookkeeper.corrections(self) -> Table<Corrections> { Corrections.rows() }
 pub fn Bookkeeper.statements(self) -> Table<Statements> { Statements.rows() }
 pub fn Bookkeeper.statement_lines(self) -> Table<StatementLines> { StatementLines.rows() }
 

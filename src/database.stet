@@ -356,5 +356,51 @@ pub Migrations is db.Schema {
         on entry (dispute_id, id) where dispute_id is not null
         """,
     ),
+    db.step(
+      "create_correction",
+      """
+        create table correction (
+          id bigserial primary key,
+          payment_id bigint not null references payment,
+          kind text not null check (kind in ('withdrawal', 'reversal', 'refund')),
+          reference text not null,
+          reason text not null,
+          cents bigint not null check (cents > 0 or (cents = 0 and kind = 'reversal')),
+          made_at timestamptz not null default clock_timestamp(),
+          unique (payment_id, reference))
+        """,
+    ),
+    db_rules.on_update("correction_never_changes", "correction", "false"),
+    db_rules.on_delete("correction_is_kept", "correction", "false"),
+    // An older build would count cash that has gone as received, so it must not start.
+    db.step(
+      "add_payment_corrections",
+      """
+        alter table payment
+          add refunded_cents bigint not null default 0,
+          add reversed_cents bigint not null default 0,
+          add is_reversed boolean not null default false
+        """,
+    ).block_rollback(),
+    db_rules.always(
+      "payment_adds_up_2",
+      "payment",
+      """
+        cents - unapplied_cents - refunded_cents - reversed_cents
+          = (select coalesce(sum(fee_cents + share_cents), 0) from entry where payment_id = payment.id)
+        """,
+    ),
+    db_rules.drop("payment_adds_up"),
+    db_rules.always(
+      "corrections_add_up",
+      "payment",
+      """
+        (refunded_cents, reversed_cents, is_reversed::int) = (
+          select coalesce(sum(cents) filter (where kind = 'refund'), 0),
+            coalesce(sum(cents) filter (where kind = 'reversal'), 0),
+            count(*) filter (where kind = 'reversal')
+          from correction where payment_id = payment.id)
+        """,
+    ),
   ]
 }

@@ -174,8 +174,8 @@ fn Posted.update_totals(self, keeper: Bookkeeper, edit tx: Tx) {
   payment_ids = @cents_by_payment.keys()
   tx.execute("""
     update {keeper.payments()}
-    set unapplied_cents =
-      cents - (select sum(entry.collected_cents) from {stored} where entry.payment_id = payment.id)
+    set unapplied_cents = cents - refunded_cents - reversed_cents
+      - (select sum(entry.collected_cents) from {stored} where entry.payment_id = payment.id)
     where id = any({payment_ids})
     """)
 }

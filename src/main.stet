@@ -12,6 +12,7 @@ import server/slots
 import ./access { Role }
 import ./accounts
 import ./buyers
+import ./corrections
 import ./credits
 import ./database
 import ./disputes
@@ -32,6 +33,7 @@ fn add_routes(edit router: access.Router) {
   payments.add_routes(edit router)
   disputes.add_routes(edit router)
   credits.add_routes(edit router)
+  corrections.add_routes(edit router)
   statements.add_routes(edit router)
   earnings.add_routes(edit router)
   reports.add_routes(edit router)

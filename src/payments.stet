@@ -25,7 +25,7 @@ pub fn add_routes(edit router: access.Router) {
   router.query("GET /payments/:id", show_payment)
 }
 
-data Payment is Json, Row {
+pub data Payment is Json, Row {
   id: Id<Payments>,
   buyer_id: Id<Buyers>,
   invoice_id: Int?,
@@ -33,6 +33,18 @@ data Payment is Json, Row {
   received_on: Date,
   cents: Int,
   unapplied_cents: Cents,
+  refunded_cents: Cents,
+}
+
+// Returns the `wanted` cents of its unapplied cash, or by default all of it. Fails if it has none,
+// or too little.
+pub fn Payment.unapplied_part(self, wanted: PositiveCents?) -> Cents {
+  cents: Cents = wanted else @unapplied_cents
+  if cents == 0 or cents > @unapplied_cents {
+    fail error.conflict("Only {@unapplied_cents} cents are unapplied.", code: "not_enough_cash")
+  }
+
+  cents
 }
 
 data NewPayment is Json {
@@ -77,14 +89,7 @@ fn apply_payment(
 ) -> Created<Application> {
   payment = show_payment(keeper.staff, edit tx, id)
   check_invoice(keeper.staff, edit tx, new.invoice_id, payment.buyer_id)
-  cents: Cents = new.cents else payment.unapplied_cents
-  if cents == 0 or cents > payment.unapplied_cents {
-    fail error.conflict(
-      "Only {payment.unapplied_cents} cents are unapplied.",
-      code: "not_enough_cash",
-    )
-  }
-
+  cents = payment.unapplied_part(new.cents)
   applied_cents =
     ledger.apply(keeper, edit tx, new.invoice_id, [Cash { payment_id: id.value, cents }])
   if applied_cents == 0 {
@@ -112,6 +117,6 @@ fn list_payments(staff: Finance, filter: PaymentFilter, paging: Paging) -> Page<
   db.page<Payment>(rows, "id", paging.page())
 }
 
-fn show_payment(staff: Finance, edit tx: Tx, id: Id<Payments>) -> Payment {
+pub fn show_payment(staff: Finance, edit tx: Tx, id: Id<Payments>) -> Payment {
   error.found(tx.find<Payment>(access.payments(staff), id))
 }

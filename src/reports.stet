@@ -41,21 +41,23 @@ fn list_unpaid(staff: Finance, paging: Paging) -> Page<UnpaidInvoice> {
   db.page<UnpaidInvoice>(rows, "held_up_cents desc, invoice_id desc", paging.page())
 }
 
-// The first is the sum of the next three. It's read from the payments, and the shares from the
-// lines.
+// The first leaves out cash that has gone again, and is the sum of the next three. It's read from
+// the payments, and the shares from the lines.
 data CashReport is Json, Row {
   received_cents: Int,
   share_cents: Int,
   fee_cents: Int,
   unapplied_cents: Int,
   paid_out_cents: Int,
+  refunded_cents: Int,
 }
 
 fn show_cash(staff: Finance) -> CashReport {
   row.required(db.one<CashReport>("""
     select * from
-      (select coalesce(sum(cents), 0)::bigint as received_cents,
-        coalesce(sum(unapplied_cents), 0)::bigint as unapplied_cents
+      (select coalesce(sum(cents - refunded_cents), 0)::bigint as received_cents,
+        coalesce(sum(unapplied_cents), 0)::bigint as unapplied_cents,
+        coalesce(sum(refunded_cents), 0)::bigint as refunded_cents
       from {access.payments(staff)}) on_payments,
       (select coalesce(sum(share_cents), 0)::bigint as share_cents,
         coalesce(sum(collected_cents - share_cents), 0)::bigint as fee_cents

@@ -34,6 +34,7 @@ fn set_up_publisher(name: Str) -> Customer {
   // These only work once, so they come last, and the publisher's people try them first.
   line_ids = exchange.column("/invoices/{invoice}/lines", "id")
   expect exchange.apply_cash(on_account, invoice, name, 50).status() == 201
+  _ = created(exchange.refund(on_account, "R-1", 10))
   _ = created(exchange.dispute(invoice, "D-1", campaigns: [copy campaign, "other"]))
   _ = created(exchange.dispute(invoice, "D-2", line_ids: [line_ids[0], line_ids[1]]))
   _ = created(exchange.credit_campaign(invoice, "CN-1", campaign, 550))
@@ -50,6 +51,7 @@ fn set_up_publisher(name: Str) -> Customer {
       "/entries",
       "/disputes/*",
       "/credits/*",
+      "/corrections",
       "/reports/*",
       "GET POST /publishers",
       "PUT /publishers/:publisher_id/fee",

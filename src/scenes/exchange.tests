@@ -113,6 +113,15 @@ pub fn small_exchange() -> SmallExchange {
   SmallExchange { buyer, news, blog, invoice: add_invoice(buyer, "INV-1", lines) }
 }
 
+// One invoice, with spring for a publisher whose fee is 20%, and summer for one whose fee is 10%.
+pub fn spring_and_summer() -> SmallExchange {
+  buyer = add_buyer("Acme")
+  news = add_publisher("Daily News", fee_bps: 2000)
+  blog = add_publisher("Food Blog", fee_bps: 1000)
+  invoice = add_invoice(buyer, "INV-1", [(news, "spring", 60_000), (blog, "summer", 40_000)])
+  SmallExchange { buyer, news, blog, invoice }
+}
+
 pub fn send_payment(buyer: Int, invoice: Int?, reference: Str, cents: Int) -> Reply {
   body = json.object()
     .put("buyer_id", buyer)
@@ -162,6 +171,14 @@ pub fn credit_campaign(invoice: Int, reference: Str, campaign: Str, cents: Int) 
     .put("campaign", campaign)
     .put("cents", cents)
   admin().post("/invoices/{invoice}/credits", body.finish())
+}
+
+fn correction(reference: Str) -> json.Writer {
+  json.object().put("reference", reference).put("reason", "The bank says so")
+}
+
+pub fn refund(payment: Int, reference: Str, cents: Int? = none) -> Reply {
+  admin().post("/payments/{payment}/refunds", correction(reference).put("cents", cents).finish())
 }
 
 pub fn close(publisher: Int) -> Reply { admin().post("/publishers/{publisher}/statements", "") }

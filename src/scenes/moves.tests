@@ -6,19 +6,10 @@ import tasks
 import server/scenarios
 import ./exchange {
   SmallExchange, add_buyer, add_invoice, add_publisher, admin, balance, close, collected, column,
-  created, credit, dispute, pay, refusal, resolve, send_payment, with_server,
+  created, credit, dispute, pay, refusal, resolve, send_payment, spring_and_summer, with_server,
 }
 
 with scenarios, Keys, keys.KeyChecks = exchange.test_keys()
-
-// One invoice, with spring for a publisher whose fee is 20%, and summer for one whose fee is 10%.
-fn spring_and_summer() -> SmallExchange {
-  buyer = add_buyer("Acme")
-  news = add_publisher("Daily News", fee_bps: 2000)
-  blog = add_publisher("Food Blog", fee_bps: 1000)
-  invoice = add_invoice(buyer, "INV-1", [(news, "spring", 60_000), (blog, "summer", 40_000)])
-  SmallExchange { buyer, news, blog, invoice }
-}
 
 // Returns the line, payment, cash, fee and share of each of a dispute's entries.
 fn entries_of(dispute_id: Int) -> List<(Int, Int, Int, Int, Int)> {

@@ -1,0 +1,87 @@
+// Corrections of a payment that bounced, went to the wrong invoice or was too much.
+import error
+import json { Json }
+import sql { Row }
+import server/db { Page, Tx }
+import server/http { Created }
+import server/row
+import server/row_ids { Id }
+import server/verbs { Verbs }
+import ./access { Bookkeeper, Corrections, Finance, Payments }
+import ./fields { Name, Paging, Reason }
+import ./money { Cents, PositiveCents }
+import ./payments { Payment }
+import ./turns
+
+pub fn add_routes(edit router: access.Router) {
+  turns.change(edit router, "POST /payments/:id/refunds", refund)
+  router.read("GET /corrections", list_corrections)
+}
+
+type Kind = withdrawal | reversal | refund
+Kind is Json
+Kind is Row
+
+data Correction is Json, Row {
+  id: Id<Corrections>,
+  payment_id: Int,
+  kind: Kind,
+  reference: Text,
+  reason: Text,
+  cents: Int,
+  made_at: Moment,
+}
+
+data NewRefund is Json { reference: Name, reason: Reason, cents: PositiveCents? }
+
+// Records that some of a payment's unapplied cash, or by default all of it, went back to the buyer.
+fn refund(
+  keeper: Bookkeeper,
+  edit tx: Tx,
+  id: Id<Payments>,
+  new: NewRefund,
+) -> Created<Correction> {
+  payment = payments.show_payment(keeper.staff, edit tx, id)
+  check_correctable(keeper, edit tx, payment, new.reference)
+  cents = payment.unapplied_part(new.cents)
+  tx.must_change("""
+    update {keeper.payments()}
+    set refunded_cents = refunded_cents + {cents}, unapplied_cents = unapplied_cents - {cents}
+    where id = {id}
+    """)
+  Created(record(keeper, edit tx, id, :refund, new.reference, new.reason, cents))
+}
+
+// A repeat is told that it's one, even if the first left nothing more to correct.
+fn check_correctable(keeper: Bookkeeper, edit tx: Tx, payment: Payment, reference: Str) {
+  if tx.one<Int>("""
+    select id from {keeper.corrections()}
+    where payment_id = {payment.id} and reference = {reference}
+    """)
+      is not none {
+    fail error.conflict("That correction is already recorded.", code: "reference_taken")
+  }
+}
+
+fn record(
+  keeper: Bookkeeper,
+  edit tx: Tx,
+  payment_id: Id<Payments>,
+  kind: Kind,
+  reference: Str,
+  reason: Str,
+  cents: Cents,
+) -> Correction {
+  row.required(tx.execute_one<Correction>("""
+    insert into {keeper.corrections()} (payment_id, kind, reference, reason, cents)
+    values ({payment_id}, {kind}, {reference}, {reason}, {cents}) returning *
+    """))
+}
+
+data CorrectionFilter is http.Query { payment_id: Int? = none }
+
+fn list_corrections(staff: Finance, filter: CorrectionFilter, paging: Paging) -> Page<Correction> {
+  var rows = access.corrections(staff)
+  if filter.payment_id is some(id) { rows = rows.where("payment_id = {id}") }
+  db.page<Correction>(rows, "id", paging.page())
+}
