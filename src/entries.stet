@@ -129,9 +129,10 @@ fn entry_for(line: Line, payment_id: Int, new_total: Cents) -> Entry {
 fn Entry.began_at(self) -> Int { @line_total_cents - @split.collected_cents }
 
 // Whether `history` could be all of the line's entries, oldest first. Each begins where the last
-// ended.
+// ended, and none gives a payment back more than it had on the line.
 pub fn is_history_of(history: [Entry], line: Line) -> Bool {
   total_after(history, history.size) == line.collected_cents
+    and layers_of(history).sum(layer => layer.cents) == line.collected_cents
     and every at, entry in history { entry.began_at() == total_after(history, at) }
 }
 
@@ -139,16 +140,51 @@ fn total_after(history: [Entry], count: Size) -> Cents {
   if count == 0 { 0 } else { history[count - 1].line_total_cents }
 }
 
-// Number a line's cents in the order that they came. This is how many of those above `low` and up
-// to `high` came from one payment. If a cent left and another took its place, only that one counts.
-pub spec fn brought_by(history: [Entry], payment_id: Int, low: Int, high: Int) -> Int {
-  claim if high <= low { result == 0 }
+// What's still on a line of the cash that one entry brought.
+pub data Layer { payment_id: Int, cents: Int } where cents > 0
 
-  last = history.last() else return 0
-  began_at = last.line_total_cents - last.split.collected_cents
-  overlap = max(min(last.line_total_cents, high) - max(began_at, low), 0)
-  brought_by(history[..history.size - 1], payment_id, low, min(began_at, high))
-    + if last.payment_id == payment_id { overlap } else { 0 }
+// How many cents these entries take from a line that their payment had brought before them. An
+// entry always takes its own payment's newest cents, wherever among the line's those are.
+pub spec fn taken_by(later: [Entry], payment_id: Int) -> Int {
+  claim result >= 0
+
+  first = later.first() else return 0
+  rest = taken_by(later[1..], payment_id)
+  if first.payment_id == payment_id { max(rest - first.split.collected_cents, 0) } else { rest }
+}
+
+// The cash that a line has after these entries, newest first.
+pub spec fn left_by(history: [Entry]) -> [Layer] {
+  first = history.first() else return []
+  cents = first.split.collected_cents - taken_by(history[1..], first.payment_id)
+  newer = left_by(history[1..])
+  if cents > 0 { newer + [Layer { payment_id: first.payment_id, cents }] } else { newer }
+}
+
+fn layers_of(history: [Entry]) -> List<Layer> {
+  claim result == left_by(history)
+
+  var layers = List<Layer>(), taken = Map<Int, Int>()
+  for at, entry in reverse history {
+    invariant layers == left_by(history[at..])
+    invariant every id: Int { (taken.get(id) else 0) == taken_by(history[at..], id) }
+
+    cents = entry.split.collected_cents - (taken.get(entry.payment_id) else 0)
+    if cents > 0 { layers.push(Layer { payment_id: entry.payment_id, cents }) }
+    taken[entry.payment_id] = max(-cents, 0)
+  }
+
+  layers
+}
+
+pub spec fn cash_in(layers: [Layer]) -> Int { layers.sum(layer => layer.cents) }
+
+// How many of a line's `newest` cents came from one payment.
+pub spec fn brought_by(layers: [Layer], payment_id: Int, newest: Int) -> Int {
+  oldest = layers.last() else return 0
+  newer = layers[..layers.size - 1]
+  overlap = max(min(oldest.cents, newest - cash_in(newer)), 0)
+  brought_by(newer, payment_id, newest) + if oldest.payment_id == payment_id { overlap } else { 0 }
 }
 
 // The cash that some entries take from one payment, less what they give back to it.
@@ -174,24 +210,24 @@ pub spec fn gives_back(entries: [Entry], line: Line, kept: Int, history: [Entry]
     })
     // Each payment gets back just the cents that it brought above the line's new total.
     and every id: Int {
-      taken_from(entries, id) == -brought_by(history, id, kept, line.collected_cents)
+      taken_from(entries, id) == -brought_by(left_by(history), id, line.collected_cents - kept)
     }
 }
 
 // Returns the entries that give back whatever a line has collected beyond `kept`. `history` is all
-// of the line's entries, oldest first. The newest cash goes back first, so each payment gets back
-// the very fee and share that it brought. With `joins_runs`, a payment's cents that are next to
-// each other leave in one entry, even if they came in several.
+// of the line's entries, oldest first. The newest cash goes back first. With `joins_runs`, a
+// payment's cents that are next to each other leave in one entry, even if they came in several.
 pub fn take_back(edit line: Line, kept: Cents, history: [Entry], joins_runs: Bool) -> List<Entry> {
   require kept <= line.collected_cents
   require is_history_of(history, line)
   claim line == Line { ..old line, collected_cents: kept }
   claim gives_back(result, old line, kept, history)
 
+  layers = layers_of(history)
   var entries = List<Entry>()
   spec start = line
-  for at, earlier in reverse history {
-    invariant kept <= line.collected_cents <= max(kept, total_after(history, at))
+  for at, layer in layers {
+    invariant line.collected_cents == max(start.collected_cents - cash_in(layers[..at]), kept)
     invariant line == Line { ..start, collected_cents: line.collected_cents }
     invariant distributed(entries) == line.collected_cents - start.collected_cents
     invariant shares_for(entries, line.id)
@@ -203,20 +239,18 @@ pub fn take_back(edit line: Line, kept: Cents, history: [Entry], joins_runs: Boo
     }
 
     invariant every id: Int {
-      taken_from(entries, id) - brought_by(history[..at], id, kept, line.collected_cents)
-        == -brought_by(history, id, kept, start.collected_cents)
+      taken_from(entries, id) == -brought_by(layers[..at], id, start.collected_cents - kept)
     }
 
-    // An entry that was itself a reversal, or has been reversed, began at or above today's total.
-    began_at = max(earlier.began_at(), kept)
-    if began_at >= line.collected_cents { continue }
-    if joins_runs and entries.last()?.payment_id == some(earlier.payment_id) {
+    if line.collected_cents == kept { continue }
+    below = max(line.collected_cents - layer.cents, kept)
+    if joins_runs and entries.last()?.payment_id == some(layer.payment_id) {
       run = entries.pop() else panic("there's a last entry")
       line.collected_cents = run.began_at()
     }
 
-    entries.push(entry_for(line, earlier.payment_id, began_at))
-    line.collected_cents = began_at
+    entries.push(entry_for(line, layer.payment_id, below))
+    line.collected_cents = below
   }
 
   entries

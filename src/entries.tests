@@ -58,6 +58,25 @@ test "a history with an entry missing or out of order isn't the line's" {
   }
 }
 
+test "a history that gives cash back to a payment that brought none isn't the line's" {
+  var lines: List<Line> = [Line { id: 1, fee_bps: 1500, billed_cents: 100 }]
+  var history = apply(edit lines, Cash { payment_id: 7, cents: 50 })
+  history.push(entry_for(lines[0], 8, 40))
+  expect not is_history_of(history, Line { ..lines[0], collected_cents: 40 })
+}
+
+test "cash keeps its order when an older payment's leaves from under it" {
+  var lines: List<Line> = [Line { id: 1, fee_bps: 1500, billed_cents: 100 }]
+  var history = List<Entry>()
+  for payment_id in [7, 8, 9] {
+    history.append(apply(edit lines, Cash { payment_id, cents: 10 }))
+  }
+
+  history.push(entry_for(lines[0], 8, 20))
+  lines[0].collected_cents = 20
+  expect moved(credit(edit lines[0], 95, history)) == [(9, -10), (7, -5)]
+}
+
 type Payer = Int where 1 <= it <= 3
 type Step = pay(Payer, u8) | credit(u8) | move(u8)
 

@@ -108,13 +108,13 @@ fn free_cash(
   var posted = Posted {}
   for batch in givers.chunks(lines_per_batch(keeper, edit tx, givers.map(line => line.id))) {
     histories = histories_of(keeper, edit tx, batch.map(line => line.id))
-    var changed = copy batch, reversals = List<Entry>()
+    var changed = copy batch, taken = List<Entry>()
     for edit line in changed {
       history = histories.get(line.id) else []
-      reversals.append(take_back(edit line, history))
+      taken.append(take_back(edit line, history))
     }
 
-    posted.add(keeper, edit tx, reversals, cause)
+    posted.add(keeper, edit tx, taken, cause)
   }
 
   posted.update_totals(keeper, edit tx)
