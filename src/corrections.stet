@@ -7,13 +7,15 @@ import server/http { Created }
 import server/row
 import server/row_ids { Id }
 import server/verbs { Verbs }
-import ./access { Bookkeeper, Corrections, Finance, Payments }
+import ./access { Bookkeeper, Corrections, Finance, Invoices, Payments }
 import ./fields { Name, Paging, Reason }
+import ./ledger { Cause }
 import ./money { Cents, PositiveCents }
 import ./payments { Payment }
 import ./turns
 
 pub fn add_routes(edit router: access.Router) {
+  turns.change(edit router, "POST /payments/:id/withdrawals", withdraw)
   turns.change(edit router, "POST /payments/:id/refunds", refund)
   router.read("GET /corrections", list_corrections)
 }
@@ -30,6 +32,37 @@ data Correction is Json, Row {
   reason: Text,
   cents: Int,
   made_at: Moment,
+}
+
+data NewWithdrawal is Json { reference: Name, reason: Reason, invoice_id: Id<Invoices> }
+
+// Makes all of a payment's cash on one invoice unapplied.
+fn withdraw(
+  keeper: Bookkeeper,
+  edit tx: Tx,
+  id: Id<Payments>,
+  new: NewWithdrawal,
+) -> Created<Correction> {
+  payment = payments.show_payment(keeper.staff, edit tx, id)
+  payments.check_invoice(keeper.staff, edit tx, new.invoice_id, payment.buyer_id)
+  check_correctable(keeper, edit tx, payment, new.reference)
+  applied = ledger.applied_from(keeper, edit tx, id.value)
+  cents = applied.first_where(each => each.invoice_id == new.invoice_id)?.cents
+    else fail error.conflict(
+      "The payment has no cash on that invoice.",
+      code: "nothing_to_withdraw",
+    )
+
+  correction = record(keeper, edit tx, id, :withdrawal, new.reference, new.reason, cents)
+  cause = Cause { correction_id: correction.id }
+  ledger.withdraw(keeper, edit tx, new.invoice_id, id.value, cause)
+
+  // This has to come before the refill, or the invoice would be offered the same cash again.
+  tx.execute(
+    "update {keeper.payments()} set invoice_id = null where id = {id} and invoice_id = {new.invoice_id}"
+  )
+  refill(keeper, edit tx, new.invoice_id, cause)
+  Created(correction)
 }
 
 data NewRefund is Json { reference: Name, reason: Reason, cents: PositiveCents? }
@@ -76,6 +109,12 @@ fn record(
     insert into {keeper.corrections()} (payment_id, kind, reference, reason, cents)
     values ({payment_id}, {kind}, {reference}, {reason}, {cents}) returning *
     """))
+}
+
+// Treats an invoice that has lost cash as when a dispute is resolved.
+fn refill(keeper: Bookkeeper, edit tx: Tx, invoice_id: Id<Invoices>, cause: Cause) {
+  ledger.apply_waiting_cash(keeper, edit tx, invoice_id, cause)
+  ledger.move_held_cash(keeper, edit tx, invoice_id, cause)
 }
 
 data CorrectionFilter is http.Query { payment_id: Int? = none }

@@ -402,5 +402,29 @@ pub Migrations is db.Schema {
           from correction where payment_id = payment.id)
         """,
     ),
+    db.step(
+      "add_entry_correction",
+      """
+        alter table entry
+          add correction_id bigint,
+          add constraint entry_correction_id_fkey
+            foreign key (correction_id) references correction not valid,
+          drop constraint entry_check1,
+          add constraint entry_check1
+            check (collected_cents > 0 or num_nonnulls(credit_id, dispute_id, correction_id) > 0)
+            not valid
+        """,
+    ),
+    db.step(
+      "validate_entry_correction",
+      "alter table entry validate constraint entry_correction_id_fkey, validate constraint entry_check1",
+    ),
+    db.step(
+      "index_entry_by_correction",
+      """
+        create index concurrently if not exists entry_by_correction
+        on entry (correction_id, id) where correction_id is not null
+        """,
+    ),
   ]
 }

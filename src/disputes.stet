@@ -8,10 +8,9 @@ import server/owned
 import server/row_ids { Id }
 import server/verbs { Verbs }
 import ./access { Bookkeeper, Disputes, Finance, Invoices }
-import ./entries { Cash }
 import ./fields { Name, Reason, max_lines }
 import ./invoices
-import ./ledger
+import ./ledger { Cause }
 import ./turns
 
 pub fn add_routes(edit router: access.Router) {
@@ -84,7 +83,7 @@ fn open_dispute(
   held = named.map(line => DisputeLine { dispute_id: id, line_id: line.id })
   _ = tx.insert_all(keeper.dispute_lines(), held)
   update_holds(keeper, edit tx, id)
-  ledger.move_held_cash(keeper, edit tx, invoice_id, id)
+  ledger.move_held_cash(keeper, edit tx, invoice_id, Cause { dispute_id: id })
   Created(show_dispute(keeper.staff, edit tx, id))
 }
 
@@ -98,13 +97,8 @@ fn resolve(keeper: Bookkeeper, edit tx: Tx, id: Id<Disputes>) -> Dispute {
 
   tx.must_change("update {keeper.disputes()} set resolved_at = clock_timestamp() where id = {id}")
   update_holds(keeper, edit tx, id)
-
-  waiting = tx.all<Cash>("""
-    select id as payment_id, unapplied_cents as cents from {keeper.payments()}
-    where invoice_id = {dispute.invoice_id} and unapplied_cents > 0 order by id
-    """)
-  _ = ledger.apply(keeper, edit tx, dispute.invoice_id, waiting)
-  ledger.move_held_cash(keeper, edit tx, dispute.invoice_id, id)
+  ledger.apply_waiting_cash(keeper, edit tx, dispute.invoice_id)
+  ledger.move_held_cash(keeper, edit tx, dispute.invoice_id, Cause { dispute_id: id })
   show_dispute(keeper.staff, edit tx, id)
 }
 

@@ -179,6 +179,10 @@ fn layers_of(history: [Entry]) -> List<Layer> {
 
 pub spec fn cash_in(layers: [Layer]) -> Int { layers.sum(layer => layer.cents) }
 
+pub spec fn cash_from(layers: [Layer], payment_id: Int) -> Int {
+  layers.sum(layer => if layer.payment_id == payment_id { layer.cents } else { 0 })
+}
+
 // How many of a line's `newest` cents came from one payment.
 pub spec fn brought_by(layers: [Layer], payment_id: Int, newest: Int) -> Int {
   oldest = layers.last() else return 0
@@ -271,4 +275,23 @@ pub fn credit(edit line: Line, cents: Cents, history: [Entry]) -> List<Entry> {
   entries = take_back(edit line, kept, history, joins_runs: false)
   line.credited_cents += cents
   entries
+}
+
+// Returns the entry that takes all of one payment's cash from a line that has some.
+pub fn withdraw(edit line: Line, payment_id: Int, history: [Entry]) -> Entry {
+  require is_history_of(history, line)
+  claim line == Line {
+    ..old line,
+    collected_cents: old line.collected_cents - cash_from(left_by(history), payment_id),
+  }
+
+  claim result.line_id == line.id and result.payment_id == payment_id
+  claim result.line_total_cents == line.collected_cents
+  claim result.split.moves(old line.collected_cents, line.collected_cents, line.fee_bps)
+
+  own = layers_of(history)
+    .sum(layer => if layer.payment_id == payment_id { layer.cents } else { 0 })
+  entry = entry_for(line, payment_id, line.collected_cents - own)
+  line.collected_cents -= own
+  entry
 }

@@ -72,8 +72,8 @@ test "cash keeps its order when an older payment's leaves from under it" {
     history.append(apply(edit lines, Cash { payment_id, cents: 10 }))
   }
 
-  history.push(entry_for(lines[0], 8, 20))
-  lines[0].collected_cents = 20
+  entry = withdraw(edit lines[0], 8, history)
+  history.push(entry)
   expect moved(credit(edit lines[0], 95, history)) == [(9, -10), (7, -5)]
 }
 

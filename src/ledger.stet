@@ -5,7 +5,7 @@ import server/db { Page, Tx }
 import server/http
 import server/row_ids { Id }
 import server/verbs { Verbs }
-import ./access { Bookkeeper, Credits, Disputes, Finance, Invoices }
+import ./access { Bookkeeper, Corrections, Credits, Disputes, Finance, Invoices }
 import ./entries { Cash, Entry }
 import ./fields { Paging }
 import ./lines { Line }
@@ -14,8 +14,12 @@ import ./pro_rata
 
 pub fn add_routes(edit router: access.Router) { router.read("GET /entries", list_entries) }
 
-// The credit or the dispute that took an entry's cash from a line, if either did.
-pub data Cause is Row { credit_id: Id<Credits>? = none, dispute_id: Id<Disputes>? = none }
+// The credit, the dispute or the correction that an entry was made for, if it was for any.
+pub data Cause is Row {
+  credit_id: Id<Credits>? = none,
+  dispute_id: Id<Disputes>? = none,
+  correction_id: Id<Corrections>? = none,
+}
 
 // Pays an invoice's lines from each of `offers` in turn, and returns how much they took.
 pub fn apply(
@@ -33,6 +37,20 @@ pub fn apply(
 
   posted.update_totals(keeper, edit tx)
   posted.cents_by_payment.values().sum()
+}
+
+// Offers an invoice the unapplied cash of the payments that name it, oldest first.
+pub fn apply_waiting_cash(
+  keeper: Bookkeeper,
+  edit tx: Tx,
+  invoice_id: Id<Invoices>,
+  cause: Cause = Cause {},
+) {
+  waiting = tx.all<Cash>("""
+    select id as payment_id, unapplied_cents as cents from {keeper.payments()}
+    where invoice_id = {invoice_id} and unapplied_cents > 0 order by id
+    """)
+  _ = apply(keeper, edit tx, invoice_id, waiting, cause)
 }
 
 // Carries out a credit whose lines have been saved, and whose `amounts` are by line id. The cash
@@ -64,20 +82,47 @@ pub fn credit(
   _ = apply(keeper, edit tx, invoice_id, freed, cause)
 }
 
-// Moves unreleased cash from an invoice's held lines to its undisputed ones, as far as those are
-// unpaid. The entries name the dispute that has just been opened or resolved.
-pub fn move_held_cash(
+pub data Applied is Row { invoice_id: Id<Invoices>, cents: PositiveCents }
+
+// Returns how much of a payment's cash each invoice has, for those that have any, oldest first.
+pub fn applied_from(keeper: Bookkeeper, edit tx: Tx, payment_id: Int) -> List<Applied> {
+  tx.all<Applied>("""
+    select invoice_id, sum(entry.collected_cents)::bigint as cents
+    from {keeper.entries()} join {keeper.lines()} on line.id = entry.line_id
+    where payment_id = {payment_id}
+    group by invoice_id having sum(entry.collected_cents) > 0 order by invoice_id
+    """)
+}
+
+// Takes all of a payment's cash from an invoice's lines, held or not, and leaves it unapplied.
+pub fn withdraw(
   keeper: Bookkeeper,
   edit tx: Tx,
   invoice_id: Id<Invoices>,
-  dispute_id: Id<Disputes>,
+  payment_id: Int,
+  cause: Cause,
 ) {
+  invoice_lines = lines_of(keeper, edit tx, invoice_id)
+  line_ids = invoice_lines.map(line => line.id)
+  with_cash = Set.of(tx.all<Int>("""
+    select line_id from {keeper.entries()}
+    where payment_id = {payment_id} and line_id = any({line_ids})
+    group by line_id having sum(collected_cents) > 0
+    """))
+  givers = invoice_lines.filter(line => with_cash.has(line.id))
+  _ = free_cash(keeper, edit tx, givers, cause, (line, history) => {
+    [entries.withdraw(edit line, payment_id, history)]
+  })
+}
+
+// Moves unreleased cash from an invoice's held lines to its undisputed ones, as far as those are
+// unpaid.
+pub fn move_held_cash(keeper: Bookkeeper, edit tx: Tx, invoice_id: Id<Invoices>, cause: Cause) {
   if not has_cash_to_move(keeper, edit tx, invoice_id) { return }
 
   invoice_lines = lines_of(keeper, edit tx, invoice_id)
   kept = Map.of(pro_rata.drain(invoice_lines), line => (line.id, line.collected_cents))
   givers = invoice_lines.filter(line => kept.get(line.id) != some(line.collected_cents))
-  cause = Cause { dispute_id }
   freed = free_cash(keeper, edit tx, givers, cause, (line, history) => {
     cents = kept.get(line.id) else panic("draining leaves no line out")
     entries.take_back(edit line, cents, history, joins_runs: true)
@@ -185,6 +230,7 @@ data TracedEntry is Json, Row {
   payment_id: Int,
   credit_id: Int?,
   dispute_id: Int?,
+  correction_id: Int?,
   invoice_id: Int,
   line_id: Int,
   publisher_id: Int,
@@ -200,6 +246,7 @@ data EntryFilter is http.Query {
   payment_id: Int? = none,
   credit_id: Int? = none,
   dispute_id: Int? = none,
+  correction_id: Int? = none,
   line_id: Int? = none,
 }
 
@@ -211,6 +258,7 @@ fn list_entries(staff: Finance, filter: EntryFilter, paging: Paging) -> Page<Tra
   if filter.payment_id is some(id) { rows = rows.where("payment_id = {id}") }
   if filter.credit_id is some(id) { rows = rows.where("credit_id = {id}") }
   if filter.dispute_id is some(id) { rows = rows.where("dispute_id = {id}") }
+  if filter.correction_id is some(id) { rows = rows.where("correction_id = {id}") }
   if filter.line_id is some(id) { rows = rows.where("line_id = {id}") }
   db.page<TracedEntry>(rows, "id", paging.page())
 }

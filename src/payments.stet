@@ -102,7 +102,7 @@ fn apply_payment(
   Created(Application { applied_cents, unapplied_cents: payment.unapplied_cents - applied_cents })
 }
 
-fn check_invoice(staff: Finance, edit tx: Tx, invoice_id: Id<Invoices>, buyer_id: Id<Buyers>) {
+pub fn check_invoice(staff: Finance, edit tx: Tx, invoice_id: Id<Invoices>, buyer_id: Id<Buyers>) {
   if invoices.buyer_of(staff, edit tx, invoice_id) != some(buyer_id) {
     fail error.new(422, "The buyer has no such invoice.", code: "unknown_invoice")
   }

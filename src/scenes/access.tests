@@ -19,7 +19,7 @@ fn set_up_publisher(name: Str) -> Customer {
   _ = created(exchange.send_payment(buyer, invoice, "first wire", 100))
   expect exchange.close(publisher).status() == 201
   on_account = created(exchange.send_payment(buyer, none, "second wire", 300))
-  _ = created(exchange.send_payment(buyer, invoice, "third wire", 50))
+  third = created(exchange.send_payment(buyer, invoice, "third wire", 50))
   expect exchange.close(publisher).status() == 201
 
   // The test has the admin revoke the first account's token.
@@ -34,6 +34,7 @@ fn set_up_publisher(name: Str) -> Customer {
   // These only work once, so they come last, and the publisher's people try them first.
   line_ids = exchange.column("/invoices/{invoice}/lines", "id")
   expect exchange.apply_cash(on_account, invoice, name, 50).status() == 201
+  _ = created(exchange.withdraw(third, invoice, "W-1"))
   _ = created(exchange.refund(on_account, "R-1", 10))
   _ = created(exchange.dispute(invoice, "D-1", campaigns: [copy campaign, "other"]))
   _ = created(exchange.dispute(invoice, "D-2", line_ids: [line_ids[0], line_ids[1]]))

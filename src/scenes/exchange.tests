@@ -177,6 +177,11 @@ fn correction(reference: Str) -> json.Writer {
   json.object().put("reference", reference).put("reason", "The bank says so")
 }
 
+pub fn withdraw(payment: Int, invoice: Int, reference: Str) -> Reply {
+  body = correction(reference).put("invoice_id", invoice).finish()
+  admin().post("/payments/{payment}/withdrawals", body)
+}
+
 pub fn refund(payment: Int, reference: Str, cents: Int? = none) -> Reply {
   admin().post("/payments/{payment}/refunds", correction(reference).put("cents", cents).finish())
 }
