@@ -16,6 +16,7 @@ import ./turns
 
 pub fn add_routes(edit router: access.Router) {
   turns.change(edit router, "POST /payments/:id/withdrawals", withdraw)
+  turns.change(edit router, "POST /payments/:id/reversal", reverse_payment)
   turns.change(edit router, "POST /payments/:id/refunds", refund)
   router.read("GET /corrections", list_corrections)
 }
@@ -65,6 +66,35 @@ fn withdraw(
   Created(correction)
 }
 
+data NewReversal is Json { reference: Name, reason: Reason }
+
+// Cancels all of a payment that hasn't been refunded.
+fn reverse_payment(
+  keeper: Bookkeeper,
+  edit tx: Tx,
+  id: Id<Payments>,
+  new: NewReversal,
+) -> Created<Correction> {
+  payment = payments.show_payment(keeper.staff, edit tx, id)
+  check_correctable(keeper, edit tx, payment, new.reference)
+  cents = payment.cents - payment.refunded_cents
+  correction = record(keeper, edit tx, id, :reversal, new.reference, new.reason, cents)
+  cause = Cause { correction_id: correction.id }
+  applied = ledger.applied_from(keeper, edit tx, id.value)
+  for each in applied {
+    ledger.withdraw(keeper, edit tx, each.invoice_id, id.value, cause)
+  }
+
+  // This has to come before the refills, or an invoice would be offered the same cash again.
+  tx.must_change("""
+    update {keeper.payments()}
+    set is_reversed = true, reversed_cents = {cents}, unapplied_cents = unapplied_cents - {cents}
+    where id = {id}
+    """)
+  for each in applied { refill(keeper, edit tx, each.invoice_id, cause) }
+  Created(correction)
+}
+
 data NewRefund is Json { reference: Name, reason: Reason, cents: PositiveCents? }
 
 // Records that some of a payment's unapplied cash, or by default all of it, went back to the buyer.
@@ -93,6 +123,10 @@ fn check_correctable(keeper: Bookkeeper, edit tx: Tx, payment: Payment, referenc
     """)
       is not none {
     fail error.conflict("That correction is already recorded.", code: "reference_taken")
+  }
+
+  if payment.is_reversed {
+    fail error.conflict("That payment has been reversed.", code: "already_reversed")
   }
 }
 

@@ -426,5 +426,17 @@ pub Migrations is db.Schema {
         on entry (correction_id, id) where correction_id is not null
         """,
     ),
+    db.step(
+      "check_reversed_payment",
+      """
+        alter table payment add constraint reversed_payment_is_empty
+          check (not is_reversed or (refunded_cents + reversed_cents = cents and unapplied_cents = 0))
+          not valid
+        """,
+    ),
+    db.step(
+      "validate_reversed_payment",
+      "alter table payment validate constraint reversed_payment_is_empty",
+    ),
   ]
 }

@@ -34,6 +34,8 @@ pub data Payment is Json, Row {
   cents: Int,
   unapplied_cents: Cents,
   refunded_cents: Cents,
+  reversed_cents: Cents,
+  is_reversed: Bool,
 }
 
 // Returns the `wanted` cents of its unapplied cash, or by default all of it. Fails if it has none,

@@ -50,14 +50,16 @@ data CashReport is Json, Row {
   unapplied_cents: Int,
   paid_out_cents: Int,
   refunded_cents: Int,
+  reversed_cents: Int,
 }
 
 fn show_cash(staff: Finance) -> CashReport {
   row.required(db.one<CashReport>("""
     select * from
-      (select coalesce(sum(cents - refunded_cents), 0)::bigint as received_cents,
+      (select coalesce(sum(cents - refunded_cents - reversed_cents), 0)::bigint as received_cents,
         coalesce(sum(unapplied_cents), 0)::bigint as unapplied_cents,
-        coalesce(sum(refunded_cents), 0)::bigint as refunded_cents
+        coalesce(sum(refunded_cents), 0)::bigint as refunded_cents,
+        coalesce(sum(reversed_cents), 0)::bigint as reversed_cents
       from {access.payments(staff)}) on_payments,
       (select coalesce(sum(share_cents), 0)::bigint as share_cents,
         coalesce(sum(collected_cents - share_cents), 0)::bigint as fee_cents

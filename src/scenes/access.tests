@@ -19,7 +19,7 @@ fn set_up_publisher(name: Str) -> Customer {
   _ = created(exchange.send_payment(buyer, invoice, "first wire", 100))
   expect exchange.close(publisher).status() == 201
   on_account = created(exchange.send_payment(buyer, none, "second wire", 300))
-  third = created(exchange.send_payment(buyer, invoice, "third wire", 50))
+  _ = created(exchange.send_payment(buyer, invoice, "third wire", 50))
   expect exchange.close(publisher).status() == 201
 
   // The test has the admin revoke the first account's token.
@@ -34,8 +34,10 @@ fn set_up_publisher(name: Str) -> Customer {
   // These only work once, so they come last, and the publisher's people try them first.
   line_ids = exchange.column("/invoices/{invoice}/lines", "id")
   expect exchange.apply_cash(on_account, invoice, name, 50).status() == 201
-  _ = created(exchange.withdraw(third, invoice, "W-1"))
-  _ = created(exchange.refund(on_account, "R-1", 10))
+  mistaken = created(exchange.send_payment(buyer, invoice, "fourth wire", 40))
+  _ = created(exchange.withdraw(mistaken, invoice, "W-1"))
+  _ = created(exchange.refund(mistaken, "R-1", 10))
+  _ = created(exchange.reverse_payment(mistaken, "V-1"))
   _ = created(exchange.dispute(invoice, "D-1", campaigns: [copy campaign, "other"]))
   _ = created(exchange.dispute(invoice, "D-2", line_ids: [line_ids[0], line_ids[1]]))
   _ = created(exchange.credit_campaign(invoice, "CN-1", campaign, 550))
@@ -73,12 +75,15 @@ test "no request breaks a rule of the database, panics or gets a 500" (seed: req
 }
 
 // The search above can't repeat these, since each only works once.
-test "a publisher can't issue a credit or apply cash" {
+test "a publisher can't issue a credit, apply cash or correct a payment" {
   with_server(() => {
     ann = exchange.sign_in_to(exchange.small_exchange().news, "ann")
       .with_header("idempotency-key", "k")
     credit = `{"reference":"CN-1","reason":"Bots","lines":[{"line_id":2,"cents":1}]}`
     expect ann.post("/invoices/1/credits", credit).status() == 403
     expect ann.post("/payments/1/applications", `{"invoice_id":1}`).status() == 403
+    for kind in ["withdrawals", "reversal", "refunds"] {
+      expect ann.post("/payments/1/{kind}", `{"reference":"C-1","reason":"Mine"}`).status() == 403
+    }
   })
 }

@@ -1,10 +1,10 @@
 // Refunds, withdrawals and reversals. A case's number is the one that it had in its ticket.
 import keys
 import time
-import server/scenarios
+import server/scenarios { Reply }
 import ./exchange {
-  SmallExchange, add_invoice, admin, apply_cash, collected, column, created, credit, dispute, pay,
-  refund, refusal, resolve, spring_and_summer, with_server, withdraw,
+  SmallExchange, add_invoice, admin, apply_cash, balance, close, collected, column, created, credit,
+  dispute, pay, refund, refusal, resolve, reverse_payment, spring_and_summer, with_server, withdraw,
 }
 
 with scenarios, Keys, keys.KeyChecks = exchange.test_keys()
@@ -12,6 +12,10 @@ with scenarios, Keys, keys.KeyChecks = exchange.test_keys()
 fn amounts(path: Str, names: [Str]) -> List<Int> {
   reply = admin().get(path)
   names.map(name => reply.int_at("{name}_cents"))
+}
+
+fn settlement(statement: Reply) -> (Int, Int) {
+  (statement.int_at("payout_cents"), statement.int_at("carried_forward_cents"))
 }
 
 fn second_invoice(ads: SmallExchange) -> Int {
@@ -90,6 +94,11 @@ test "withdrawn cash is unapplied, and doesn't go back to its invoice by itself 
 
     expect apply_cash(wire, other, "first", 30_000).status() == 201
     expect apply_cash(wire, ads.invoice, "second").int_at("applied_cents") == 20_000
+    _ = created(reverse_payment(wire, "V-1"))
+    expect collected(ads.invoice) + collected(other) == [0, 0, 0, 0]
+    listed = admin().get("/corrections?payment_id={wire}")
+    expect [0, 1].map(i => listed.text_at("items.{i}.kind")) == ["withdrawal", "reversal"]
+    expect column("/corrections?payment_id={wire}", "cents") == [50_000, 50_000]
   })
 }
 
@@ -128,5 +137,91 @@ test "an invoice that lost cash is offered waiting cash first, and then held cas
 
     expect admin().get("/entries").body.count("correction_id") == 5
     expect column("/payments", "unapplied_cents") == [50_000, 0]
+  })
+}
+
+test "a reversed payment that publishers were paid from comes off their statements (case 1)" {
+  with_server(() => {
+    ads = spring_and_summer()
+    wire = created(pay(ads, "wire 1", 100_000))
+    first = close(ads.news)
+    expect close(ads.blog).status() == 201
+    reply = reverse_payment(wire, "V-1")
+    expect reply.text_at("kind") == "reversal" and reply.int_at("cents") == 100_000
+    expect entries_of(created(reply))
+      == [(1, wire, -60_000, -12_000, -48_000), (2, wire, -40_000, -4000, -36_000)]
+    expect column("/reports/unpaid-invoices", "unpaid_cents") == [100_000]
+    expect admin().get("/publishers/{ads.news}/statements/1").body == first.body
+    expect settlement(close(ads.news)) == (0, -48_000)
+
+    expect refusal(pay(ads, "wire 1", 100_000)) == "409 reference_taken"
+    _ = created(pay(ads, "wire 2", 100_000))
+    expect settlement(close(ads.news)) == (0, 0)
+    expect refusal(close(ads.blog)) == "409 nothing_to_state"
+  })
+}
+
+test "a second payment takes the place of a reversed one, which can't be used again (case 2)" {
+  with_server(() => {
+    ads = spring_and_summer()
+    (first, second) = (created(pay(ads, "wire 1", 100_000)), created(pay(ads, "wire 2", 100_000)))
+    id = created(reverse_payment(first, "V-1"))
+    expect collected(ads.invoice) == [60_000, 40_000]
+    expect column("/payments", "unapplied_cents") == [0, 0]
+    expect entries_of(id).map(entry => entry.1) == [first, first, second, second]
+
+    for (reference, code) in [("V-1", "reference_taken"), ("V-2", "already_reversed")] {
+      expect refusal(reverse_payment(first, reference)) == "409 {code}"
+      expect refusal(withdraw(first, ads.invoice, reference)) == "409 {code}"
+      expect refusal(refund(first, reference)) == "409 {code}"
+    }
+
+    expect refusal(apply_cash(first, ads.invoice, "again")) == "409 not_enough_cash"
+  })
+}
+
+test "a credit after a reversal gives back the other payments' cash, newest first (case 3)" {
+  with_server(() => {
+    ads = spring_and_summer()
+    wires = [20_000, 30_000, 50_000].map(cents => created(pay(ads, "wire {cents}", cents)))
+    _ = created(reverse_payment(wires[1], "V-1"))
+    expect collected(ads.invoice) == [42_000, 28_000]
+    _ = created(credit(ads.invoice, "CN-1", [(2, 40_000)]))
+    expect collected(ads.invoice) == [60_000, 0]
+    expect column("/payments", "unapplied_cents") == [0, 0, 10_000]
+
+    expect refusal(refund(wires[2], "R-1", 10_001)) == "409 not_enough_cash"
+    expect refund(wires[2], "R-1").int_at("cents") == 10_000
+    fields = ["received", "share", "fee", "unapplied", "refunded", "reversed"]
+    expect amounts("/reports/cash", fields) == [60_000, 48_000, 12_000, 0, 10_000, 30_000]
+  })
+}
+
+test "a reversal leaves out refunds, and each line has the fee of its new total (case 8)" {
+  with_server(() => {
+    (buyer, news) = (exchange.add_buyer("Acme"), exchange.add_publisher("Daily News"))
+    invoice = add_invoice(buyer, "INV-1", [(news, "spring", 10)])
+    first = created(exchange.send_payment(buyer, invoice, "wire 1", 4))
+    second = created(exchange.send_payment(buyer, invoice, "wire 2", 11))
+    _ = created(refund(second, "R-1", 3))
+    reply = reverse_payment(second, "V-1")
+    expect reply.int_at("cents") == 8 and entries_of(created(reply)) == [(1, second, -6, -2, -4)]
+    expect amounts("/payments/{second}", ["refunded", "reversed", "unapplied"]) == [3, 8, 0]
+
+    _ = created(exchange.send_payment(buyer, invoice, "wire 3", 4))
+    expect entries_of(created(reverse_payment(first, "V-1"))) == [(1, first, -4, -1, -3)]
+    expect close(news).int_at("payout_cents") == 4
+  })
+}
+
+test "a payment that was all refunded is reversed for nothing" {
+  with_server(() => {
+    ads = spring_and_summer()
+    wire = created(exchange.send_payment(ads.buyer, none, "wire 1", 500))
+    _ = created(refund(wire, "R-1"))
+    expect admin().get("/payments/{wire}").json_at("is_reversed") == "false"
+    expect reverse_payment(wire, "V-1").int_at("cents") == 0
+    expect admin().get("/payments").json_at("items.0.is_reversed") == "true"
+    expect refusal(reverse_payment(wire, "V-2")) == "409 already_reversed"
   })
 }

@@ -182,6 +182,10 @@ pub fn withdraw(payment: Int, invoice: Int, reference: Str) -> Reply {
   admin().post("/payments/{payment}/withdrawals", body)
 }
 
+pub fn reverse_payment(payment: Int, reference: Str) -> Reply {
+  admin().post("/payments/{payment}/reversal", correction(reference).finish())
+}
+
 pub fn refund(payment: Int, reference: Str, cents: Int? = none) -> Reply {
   admin().post("/payments/{payment}/refunds", correction(reference).put("cents", cents).finish())
 }

@@ -49,7 +49,7 @@ test "the cash report accounts for every cent received" {
     expect admin().get("/reports/cash").body
       == `{"received_cents":1050,"share_cents":750,`
         + `"fee_cents":150,"unapplied_cents":150,"paid_out_cents":270,`
-        + `"refunded_cents":0}`
+        + `"refunded_cents":0,"reversed_cents":0}`
   })
 }
 
