@@ -438,5 +438,15 @@ pub Migrations is db.Schema {
       "validate_reversed_payment",
       "alter table payment validate constraint reversed_payment_is_empty",
     ),
+    // The released cash that a correction left on a line. Statements may have more of the line than
+    // that, but cash that replaces the rest isn't released until the next closes. That clears this.
+    db.step("add_still_released", "alter table line add still_released_cents bigint"),
+    db.step(
+      "index_line_by_still_released",
+      """
+        create index concurrently if not exists line_by_still_released
+        on line (publisher_id) where still_released_cents is not null
+        """,
+    ),
   ]
 }

@@ -277,21 +277,34 @@ pub fn credit(edit line: Line, cents: Cents, history: [Entry]) -> List<Entry> {
   entries
 }
 
-// Returns the entry that takes all of one payment's cash from a line that has some.
+// Returns the entry that takes all of one payment's cash from a line that has some. The cents that
+// stay are released just if they were before.
 pub fn withdraw(edit line: Line, payment_id: Int, history: [Entry]) -> Entry {
   require is_history_of(history, line)
+  spec own = cash_from(left_by(history), payment_id)
+  spec released = min((old line).released_cents, (old line).collected_cents)
+  spec own_unreleased =
+    brought_by(left_by(history), payment_id, (old line).collected_cents - released)
   claim line == Line {
     ..old line,
-    collected_cents: old line.collected_cents - cash_from(left_by(history), payment_id),
+    collected_cents: old line.collected_cents - own,
+    released_cents: released - (own - own_unreleased),
   }
 
   claim result.line_id == line.id and result.payment_id == payment_id
   claim result.line_total_cents == line.collected_cents
   claim result.split.moves(old line.collected_cents, line.collected_cents, line.fee_bps)
 
-  own = layers_of(history)
-    .sum(layer => if layer.payment_id == payment_id { layer.cents } else { 0 })
-  entry = entry_for(line, payment_id, line.collected_cents - own)
-  line.collected_cents -= own
+  layers = layers_of(history)
+  var below = Int(line.collected_cents), kept = 0, still_released = 0
+  for layer in layers {
+    below -= layer.cents
+    if layer.payment_id == payment_id { continue }
+    kept += layer.cents
+    still_released += (line.released_cents - below).clamp(0, layer.cents)
+  }
+
+  entry = entry_for(line, payment_id, kept)
+  line = Line { ..line, collected_cents: kept, released_cents: still_released }
   entry
 }

@@ -111,3 +111,42 @@ test "crediting a line in full undoes each payment's fee and share" (steps: List
     expect own.sum(entry => entry.split.share_cents) == 0
   }
 }
+
+// Plays the same steps on a plain list, which has each cent's payment and whether it's released.
+type Change = pay(Payer, u8) | move(u8) | withdraw(Payer) | release
+
+test "a line's cash leaves as if each cent were kept apart" (changes: List<Change>) {
+  var lines: List<Line> = [Line { id: 1, fee_bps: 3333, billed_cents: 600 }]
+  var history = List<Entry>(), cents = List<(Int, Bool)>()
+  for change in changes {
+    match change {
+      :pay(payment_id, amount) => {
+        history.append(apply(edit lines, Cash { payment_id, cents: amount }))
+        cents.grow_to(lines[0].collected_cents, (payment_id, false))
+      }
+      :move(amount) => {
+        kept = max(lines[0].collected_cents - amount, lines[0].released_cents)
+        taken = take_back(edit lines[0], kept, history, joins_runs: true)
+        runs = cents.split_off(kept)
+          .reversed()
+          .chunks_by(cent => cent.0)
+          .map(run => (run[0].0, -run.size))
+        expect moved(taken) == runs
+        history.extend(taken)
+      }
+      :withdraw(payer) => {
+        if not cents.any(cent => cent.0 == payer) { continue }
+        entry = withdraw(edit lines[0], payer, history)
+        history.push(entry)
+        cents.retain(cent => cent.0 != payer)
+      }
+      :release => {
+        lines[0].released_cents = lines[0].collected_cents
+        for edit cent in cents { cent.1 = true }
+      }
+    }
+
+    expect lines[0].collected_cents == cents.size
+    expect lines[0].released_cents == cents.count(cent => cent.1)
+  }
+}

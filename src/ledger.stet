@@ -110,9 +110,22 @@ pub fn withdraw(
     group by line_id having sum(collected_cents) > 0
     """))
   givers = invoice_lines.filter(line => with_cash.has(line.id))
+  var changed = List<Line>()
   _ = free_cash(keeper, edit tx, givers, cause, (line, history) => {
-    [entries.withdraw(edit line, payment_id, history)]
+    entry = entries.withdraw(edit line, payment_id, history)
+    changed.push(line)
+    [entry]
   })
+
+  // Postgres searches the list for each line, so it's kept short.
+  for batch in changed.chunks(250) {
+    (ids, amounts) = (batch.map(line => line.id), batch.map(line => Int(line.released_cents)))
+    tx.execute("""
+      update {keeper.lines()}
+      set still_released_cents = ({amounts}::bigint[])[array_position({ids}::bigint[], id)]
+      where id = any({ids})
+      """)
+  }
 }
 
 // Moves unreleased cash from an invoice's held lines to its undisputed ones, as far as those are
@@ -131,11 +144,14 @@ pub fn move_held_cash(keeper: Bookkeeper, edit tx: Tx, invoice_id: Id<Invoices>,
   _ = apply(keeper, edit tx, invoice_id, freed, cause)
 }
 
+// A line's released cash is what its statements have of it, unless a correction has left it less.
+const released_cents: Sql = "least(stated_cents, still_released_cents)"
+
 // This is several times quicker than loading a large invoice's lines.
 fn has_cash_to_move(keeper: Bookkeeper, edit tx: Tx, invoice_id: Id<Invoices>) -> Bool {
   tx.one<Int>("""
     select count(*) from {keeper.lines()} where invoice_id = {invoice_id}
-    having bool_or(is_held and collected_cents > stated_cents)
+    having bool_or(is_held and collected_cents > {released_cents})
       and bool_or(not is_held and unpaid_cents > 0)
     """)
     is not none
@@ -188,7 +204,8 @@ fn histories_of(keeper: Bookkeeper, edit tx: Tx, line_ids: [Int]) -> Map<Int, Li
 // The order decides which line gets an odd cent, so it has to be the same for each payment.
 fn lines_of(keeper: Bookkeeper, edit tx: Tx, invoice_id: Id<Invoices>) -> List<Line> {
   tx.all<Line>("""
-    select id, fee_bps, billed_cents, credited_cents, collected_cents, stated_cents, is_held
+    select id, fee_bps, billed_cents, credited_cents, collected_cents, is_held,
+      {released_cents} as released_cents
     from {keeper.lines()} where invoice_id = {invoice_id} order by id
     """)
 }

@@ -8,8 +8,9 @@ pub data Line is Row {
   billed_cents: Cents,
   credited_cents: Cents = 0,
   collected_cents: Cents = 0,
-  // What statements have of it. After a credit, that may be more than it has.
-  stated_cents: Cents = 0,
+  // How many of its oldest cents are safe from a move. After a credit, that may be more than it
+  // has.
+  released_cents: Cents = 0,
   is_held: Bool = false,  // An open dispute names it.
 } where credited_cents + collected_cents <= billed_cents
 
@@ -30,10 +31,10 @@ pub fn Line.collectible_cents(self) -> Cents {
 
 // The most that the line can give up to its invoice's undisputed lines now.
 pub fn Line.movable_cents(self) -> Cents {
-  claim if not @is_held or @collected_cents <= @stated_cents { result == 0 }
-  claim if @is_held and @collected_cents > @stated_cents {
-    @collected_cents - result == @stated_cents
+  claim if not @is_held or @collected_cents <= @released_cents { result == 0 }
+  claim if @is_held and @collected_cents > @released_cents {
+    @collected_cents - result == @released_cents
   }
 
-  if @is_held { max(@collected_cents - @stated_cents, 0) } else { 0 }
+  if @is_held { max(@collected_cents - @released_cents, 0) } else { 0 }
 }

@@ -2,8 +2,8 @@
 import sql { Row }
 import ./money { Cents, FeeRate, Split }
 
-// One of the publisher's lines. Earlier statements have released `stated_cents` of its cash, which
-// is more than it has collected if a credit has come since.
+// One of the publisher's lines. Earlier statements have `stated_cents` of its cash, which may be
+// more than it has collected if a credit or a correction has come since.
 pub data Earning is Row {
   line_id: Int,
   fee_bps: FeeRate,
@@ -48,7 +48,7 @@ fn release(earning: Earning) -> Release {
   Release { line_id, split: money.split(stated_cents, new_total, fee_bps) }
 }
 
-// What a publisher owes back from credits, as a negative balance.
+// What a publisher owes back from credits and corrections, as a negative balance.
 pub type Balance = Int where it <= 0
 
 // A statement's totals so far. A publisher can have too many lines to keep, so they come in

@@ -145,12 +145,12 @@ pub fn pay(lines: [Line], cents: Cents) -> List<Line> {
 pub fn drain(lines: [Line]) -> List<Line> {
   claim collected(result) == collected(lines) - min(movable(lines), collectible(lines))
 
-  // Only a held line gives, it keeps what its statements have, and nothing else changes.
+  // Only a held line gives, it keeps its released cash, and nothing else changes.
   claim result.size == lines.size
   claim every i in 0..lines.size {
     result[i] == Line { ..lines[i], collected_cents: result[i].collected_cents }
       and result[i].collected_cents <= lines[i].collected_cents
-      and result[i].collected_cents >= min(lines[i].collected_cents, lines[i].stated_cents)
+      and result[i].collected_cents >= min(lines[i].collected_cents, lines[i].released_cents)
       and (if not lines[i].is_held { result[i] == lines[i] })
   }
 
@@ -290,7 +290,7 @@ pub proof fn nothing_waits_after_a_move(lines: [Line], cents: Cents) {
   spec moved = pay(drain(lines), cents)
   claim collected(moved) == collected(lines)
   claim (every line in moved {
-    not line.is_held or line.collected_cents <= line.stated_cents
+    not line.is_held or line.collected_cents <= line.released_cents
   }) or (every line in moved { line.is_held or line.collected_cents == line.due_cents() })
 
   drained = drain(lines)

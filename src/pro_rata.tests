@@ -29,15 +29,15 @@ test "a held line takes nothing, and catches up first afterward" {
   expect amounts_of(pay(lines, 80)) == [70, 70]
 }
 
-fn held(billed_cents: Cents, collected_cents: Cents, stated_cents: Cents = 0) -> Line {
-  Line { id: 0, fee_bps: 0, billed_cents, collected_cents, stated_cents, is_held: true }
+fn held(billed_cents: Cents, collected_cents: Cents, released_cents: Cents = 0) -> Line {
+  Line { id: 0, fee_bps: 0, billed_cents, collected_cents, released_cents, is_held: true }
 }
 
 // The most paid line gives first, and of two equal lines the later.
 expect amounts_of(drain(unpaid([50]) + [held(100, 90), held(200, 120)])) == [0, 53, 107]
 expect amounts_of(drain(unpaid([1]) + [held(10, 8), held(10, 8)])) == [0, 8, 7]
 
-// A line keeps what its statements have, which after a credit is all that it has.
+// A line keeps its released cash, which after a credit is all that it has.
 expect amounts_of(drain(unpaid([500]) + [held(100, 90, 70), held(50, 50, 80)])) == [0, 70, 50]
 expect amounts_of(drain([held(100, 90)])) == [90]
 expect drain([]).is_empty()
@@ -107,7 +107,7 @@ fn drain_by_the_cent(lines: [Line], needed: Int) -> List<Line> {
   for _ in 0..needed {
     var best: Int? = none
     for i, line in drained {
-      if not line.is_held or line.collected_cents <= line.stated_cents { continue }
+      if not line.is_held or line.collected_cents <= line.released_cents { continue }
       if best is some(at)
           and i128(drained[at].collected_cents) * line.billed_cents
             > i128(line.collected_cents) * drained[at].billed_cents {

@@ -66,6 +66,12 @@ fn close(keeper: Bookkeeper, edit tx: Tx, publisher_id: Id<Publishers>) -> Creat
     fail error.conflict("There's nothing new to put on a statement.", code: "nothing_to_state")
   }
 
+  // This releases cash that replaced what a correction took, even on a line that isn't listed.
+  tx.execute("""
+    update {keeper.lines()} set still_released_cents = null
+    where publisher_id = {publisher_id} and still_released_cents is not null and not is_held
+    """)
+
   settlement = draft.settle()
   Created(row.required(tx.execute_one<Statement>("""
     insert into {keeper.statements()} (

@@ -1,5 +1,6 @@
 // Refunds, withdrawals and reversals. A case's number is the one that it had in its ticket.
 import keys
+import sql
 import time
 import server/scenarios { Reply }
 import ./exchange {
@@ -223,5 +224,117 @@ test "a payment that was all refunded is reversed for nothing" {
     expect reverse_payment(wire, "V-1").int_at("cents") == 0
     expect admin().get("/payments").json_at("items.0.is_reversed") == "true"
     expect refusal(reverse_payment(wire, "V-2")) == "409 already_reversed"
+  })
+}
+
+test "a reversal takes released cash from a held line, and what's left of it moves (case 5)" {
+  with_server(() => {
+    ads = spring_and_summer()
+    first = created(pay(ads, "wire 1", 30_000))
+    expect close(ads.blog).int_at("payout_cents") == 10_800
+    second = created(pay(ads, "wire 2", 70_000))
+    held = created(dispute(ads.invoice, "D-1", campaigns: ["summer"]))
+    expect collected(ads.invoice) == [60_000, 40_000]
+
+    id = created(reverse_payment(first, "V-1"))
+    expect entries_of(id).map(entry => (entry.0, entry.1, entry.2))
+      == [(1, first, -18_000), (2, first, -12_000), (2, second, -18_000), (1, second, 18_000)]
+    expect collected(ads.invoice) == [60_000, 10_000]
+    expect column("/entries?dispute_id={held}", "id").is_empty()
+    expect balance(ads.blog) == [36_000, 27_000, 0, -1800, 10_800]
+  })
+}
+
+test "cash that replaces reversed cash can move until a statement closes (case 6)" {
+  closes_again = each(false, true)
+  with_server(() => {
+    ads = spring_and_summer()
+    wire = created(pay(ads, "wire 1", 100_000))
+    expect close(ads.blog).status() == 201
+    _ = created(reverse_payment(wire, "V-1"))
+    _ = created(pay(ads, "wire 2", 60_000))
+    if closes_again { expect settlement(close(ads.blog)) == (0, -14_400) }
+    _ = created(dispute(ads.invoice, "D-1", campaigns: ["summer"]))
+    expect collected(ads.invoice) == if closes_again { [36_000, 24_000] } else { [60_000, 0] }
+    expect balance(ads.blog)[3] == if closes_again { -14_400 } else { -36_000 }
+  })
+}
+
+// Leaves summer with as much as its statement has, all of it from a later payment.
+fn replace_released_cash(ads: SmallExchange) {
+  wire = created(pay(ads, "wire 1", 50_000))
+  expect close(ads.blog).status() == 201
+  _ = created(reverse_payment(wire, "V-1"))
+  _ = created(pay(ads, "wire 2", 50_000))
+}
+
+test "a statement releases the cash of a line that it doesn't list (case 7)" {
+  with_server(() => {
+    ads = spring_and_summer()
+    other = second_invoice(ads)
+    replace_released_cash(ads)
+    _ = created(exchange.send_payment(ads.buyer, other, "wire 3", 10_000))
+    expect close(ads.blog).int_at("payout_cents") == 3600
+    expect column("/publishers/{ads.blog}/statements/2/lines", "line_id") == [4]
+    _ = created(dispute(ads.invoice, "D-1", campaigns: ["summer"]))
+    expect collected(ads.invoice) == [30_000, 20_000]
+  })
+}
+
+test "a statement releases nothing if it's refused, or is another publisher's" {
+  with_server(() => {
+    ads = spring_and_summer()
+    replace_released_cash(ads)
+    expect refusal(close(ads.blog)) == "409 nothing_to_state" and close(ads.news).status() == 201
+    _ = created(dispute(ads.invoice, "D-1", campaigns: ["summer"]))
+    expect collected(ads.invoice) == [50_000, 0]
+  })
+}
+
+test "a statement doesn't release a held line's cash" {
+  with_server(() => {
+    ads = spring_and_summer()
+    other = second_invoice(ads)
+    replace_released_cash(ads)
+    both = created(dispute(ads.invoice, "D-1", campaigns: ["spring", "summer"]))
+    _ = created(dispute(ads.invoice, "D-2", campaigns: ["summer"]))
+    _ = created(exchange.send_payment(ads.buyer, other, "wire 3", 10_000))
+    expect close(ads.blog).int_at("payout_cents") == 3600
+    expect resolve(both).status() == 200
+    expect collected(ads.invoice) == [50_000, 0]
+  })
+}
+
+// Two lines of 100 with 30 on each, which a statement has released.
+const older_books: Sql = """
+  with publisher as (insert into publisher (name, fee_bps) values ('Daily News', 0)),
+    buyer as (insert into buyer (name) values ('Acme')),
+    invoice as (insert into invoice (buyer_id, number, due_on) values (1, 'INV-1', '2027-03-31')),
+    lines as (
+      insert into line (
+        invoice_id, publisher_id, campaign, site, impressions, fee_bps, billed_cents,
+        collected_cents, stated_cents)
+      select 1, 1, 'spring', 'a.example', 1, 0, 100, 30, 30 from generate_series(1, 2)),
+    payment as (
+      insert into payment (buyer_id, invoice_id, reference, received_on, cents, unapplied_cents)
+      values (1, 1, 'wire 1', '2027-02-01', 60, 0)),
+    entries as (
+      insert into entry (line_id, payment_id, collected_cents, fee_cents, share_cents, line_total_cents)
+      select n, 1, 30, 0, 30, 30 from generate_series(1, 2) n),
+    closed as (insert into statement values (1, 1, now(), 60, 0, 60, 0, 60, 0))
+  insert into statement_line select 1, 1, n, 30, 0, 30 from generate_series(1, 2) n
+  """
+
+test "cash that was released before there were corrections stays so, until it's reversed" {
+  steps_before_corrections = 42
+  exchange.with_old_database(steps_before_corrections, [older_books], () => {
+    _ = created(exchange.send_payment(1, 1, "wire 2", 20))
+    _ = created(dispute(1, "D-1", line_ids: [2]))
+    expect collected(1) == [50, 30]
+
+    _ = created(withdraw(2, 1, "W-1"))
+    expect collected(1) == [30, 30]
+    expect reverse_payment(1, "V-1").int_at("cents") == 60
+    expect settlement(close(1)) == (0, -60)
   })
 }
