@@ -11,6 +11,7 @@ import ./fields { Paging }
 pub fn add_routes(edit router: access.Router) {
   router.read("GET /reports/unpaid-invoices", list_unpaid)
   router.read("GET /reports/cash", show_cash)
+  router.read("GET /reports/owed-back", list_owed_back)
 }
 
 data UnpaidInvoice is Json, Row {
@@ -67,4 +68,24 @@ fn show_cash(staff: Finance) -> CashReport {
       (select coalesce(sum(payout_cents), 0)::bigint as paid_out_cents
       from {access.statements(staff)}) on_statements
     """))
+}
+
+data Debt is Json, Row { publisher_id: Int, name: Text, owed_cents: Int }
+
+// Lists the publishers whose balance has a negative `payable_cents`. The largest debt comes first,
+// and in a tie the newer publisher.
+fn list_owed_back(staff: Finance, paging: Paging) -> Page<Debt> {
+  rows: sql.Rows<Debt> = """
+    select publisher_id, name, (paid - covered)::bigint as owed_cents
+    from (
+      select publisher_id, sum(payout_cents) as paid
+      from {access.statements(staff)} group by publisher_id) on_statements
+    join (
+      select publisher_id,
+        sum(case when is_held then least(share_cents, stated_share_cents) else share_cents end) as covered
+      from {access.lines(staff)} group by publisher_id) on_lines using (publisher_id)
+    join {access.publishers(staff)} on publisher.id = publisher_id
+    where paid > covered
+    """
+  db.page<Debt>(rows, "owed_cents desc, publisher_id desc", paging.page())
 }

@@ -19,6 +19,13 @@ fn settlement(statement: Reply) -> (Int, Int) {
   (statement.int_at("payout_cents"), statement.int_at("carried_forward_cents"))
 }
 
+// Returns each publisher that owes money back, and how much.
+fn debts() -> List<(Int, Int)> {
+  (ids, cents) =
+    (column("/reports/owed-back", "publisher_id"), column("/reports/owed-back", "owed_cents"))
+  List.filled_by(ids.size, i => (ids[i], cents[i]))
+}
+
 fn second_invoice(ads: SmallExchange) -> Int {
   add_invoice(ads.buyer, "INV-2", [(ads.news, "spring", 60_000), (ads.blog, "summer", 40_000)])
 }
@@ -152,11 +159,13 @@ test "a reversed payment that publishers were paid from comes off their statemen
     expect entries_of(created(reply))
       == [(1, wire, -60_000, -12_000, -48_000), (2, wire, -40_000, -4000, -36_000)]
     expect column("/reports/unpaid-invoices", "unpaid_cents") == [100_000]
+    expect debts() == [(ads.news, 48_000), (ads.blog, 36_000)]
     expect admin().get("/publishers/{ads.news}/statements/1").body == first.body
     expect settlement(close(ads.news)) == (0, -48_000)
 
     expect refusal(pay(ads, "wire 1", 100_000)) == "409 reference_taken"
     _ = created(pay(ads, "wire 2", 100_000))
+    expect debts().is_empty()
     expect settlement(close(ads.news)) == (0, 0)
     expect refusal(close(ads.blog)) == "409 nothing_to_state"
   })
@@ -242,6 +251,7 @@ test "a reversal takes released cash from a held line, and what's left of it mov
     expect collected(ads.invoice) == [60_000, 10_000]
     expect column("/entries?dispute_id={held}", "id").is_empty()
     expect balance(ads.blog) == [36_000, 27_000, 0, -1800, 10_800]
+    expect debts() == [(ads.blog, 1800)]
   })
 }
 
@@ -256,7 +266,7 @@ test "cash that replaces reversed cash can move until a statement closes (case 6
     if closes_again { expect settlement(close(ads.blog)) == (0, -14_400) }
     _ = created(dispute(ads.invoice, "D-1", campaigns: ["summer"]))
     expect collected(ads.invoice) == if closes_again { [36_000, 24_000] } else { [60_000, 0] }
-    expect balance(ads.blog)[3] == if closes_again { -14_400 } else { -36_000 }
+    expect debts() == [(ads.blog, if closes_again { 14_400 } else { 36_000 })]
   })
 }
 

@@ -68,3 +68,28 @@ test "after a late credit, more can be paid out than was received, until it's re
     expect exchange.balance(news) == [0, 0, 0, -50, 50]
   })
 }
+
+test "publishers that owe money back are ranked by how much, and in a tie the newer is first" {
+  with_server(() => {
+    buyer = exchange.add_buyer("Acme")
+    publishers = ["A", "B", "C", "D"].map(name => add_publisher(name, 0))
+    invoice = add_invoice(buyer, "INV-1", publishers.map(id => (id, "spring", 100)))
+    _ = created(exchange.send_payment(buyer, invoice, "wire 1", 400))
+    for id in publishers { expect close(id).status() == 201 }
+    path = "/reports/owed-back"
+    expect column(path, "publisher_id").is_empty()
+
+    _ = created(credit(invoice, "CN-1", [(1, 10), (2, 30), (3, 10)]))
+    expect close(2).int_at("carried_forward_cents") == -30
+    expect admin().get(path).json_at("items.0") == `{"publisher_id":2,"name":"B","owed_cents":30}`
+    expect column(path, "publisher_id") == [2, 3, 1]
+    after = admin().get("{path}?limit=2").text_at("next")
+    expect column("{path}?after={after}", "publisher_id") == [1]
+
+    // New cash pays a debt off, unless it's held.
+    later = add_invoice(buyer, "INV-2", [(2, "fall", 100), (3, "winter", 100)])
+    _ = created(exchange.send_payment(buyer, later, "wire 2", 200))
+    _ = created(dispute(later, "D-1", campaigns: ["winter"]))
+    expect column(path, "publisher_id") == [3, 1]
+  })
+}
