@@ -14,23 +14,47 @@ with scenarios, Keys, keys.KeyChecks = exchange.test_keys()
 type OneOfTwo = Int where 0 <= it <= 1
 type Campaign = spring | summer
 
+data Cent { payment: Int, is_released: Bool = false }
+
 data ModelLine {
   invoice: Int,
   publisher: Int,
   campaign: Campaign,
   fee_bps: Int,
   due: Int,
-  cents: List<Int> = [],  // The payment that each collected cent came from.
+  cents: List<Cent> = [],         // Oldest first.
+  shares: Map<Int, Int> = Map(),  // What each payment has added to its share, or taken from it.
   stated: Int = 0,
 }
 
 fn ModelLine.share_of(self, cents: Int) -> Int { cents - cents * @fee_bps / 10_000 }
 
-data ModelPayment { buyer: Int, invoice: Int?, cents: Int, unapplied: Int }
+fn ModelLine.add(edit self, payment: Int) {
+  @shares.get_or_insert(payment, 0) += @share_of(@cents.size + 1) - @share_of(@cents.size)
+  @cents.push(Cent { payment })
+}
+
+// Returns whose cent it was.
+fn ModelLine.remove(edit self, at: Int) -> Int {
+  payment = @cents.remove(at).payment
+  @shares.get_or_insert(payment, 0) -= @share_of(@cents.size + 1) - @share_of(@cents.size)
+  payment
+}
+
+data ModelPayment {
+  buyer: Int,
+  invoice: Int?,
+  cents: Int,
+  unapplied: Int,
+  refunded: Int = 0,
+  reversed: Int = 0,
+  is_reversed: Bool = false,
+}
 
 // One cent of a payment, which came to a line or, if `cents` is -1, left it.
 data Move { line: Int, payment: Int, cents: Int }
 data ModelDispute { invoice: Int, lines: List<Int>, is_open: Bool = true, moves: List<Move> = [] }
+data ModelCorrection { payment: Int, cents: Int, moves: List<Move> }
 
 // Each of `lines` is a line's id, and its cash, fee and share.
 data ModelStatement { publisher: Int, lines: List<List<Int>>, payout: Int, carried_forward: Int }
@@ -41,6 +65,7 @@ data Model {
   lines: List<ModelLine> = [],
   payments: List<ModelPayment> = [],
   disputes: List<ModelDispute> = [],
+  corrections: List<ModelCorrection> = [],
   statements: List<ModelStatement> = [],
 }
 
@@ -60,9 +85,10 @@ fn Model.is_held(self, line: Int) -> Bool {
   @disputes.any(each => each.is_open and each.lines.has(line))
 }
 
-// Returns how many cents the lines took.
-fn Model.offer(edit self, payment: Int, invoice: Int, cents: Int) -> Int {
-  for given in 0..cents {
+// Returns the cents that the lines took.
+fn Model.offer(edit self, payment: Int, invoice: Int, cents: Int) -> List<Move> {
+  var moves = List<Move>()
+  for _ in 0..cents {
     var best: Int? = none
     for i, line in @lines {
       if line.invoice != invoice or @is_held(i) or line.cents.size == line.due { continue }
@@ -74,19 +100,39 @@ fn Model.offer(edit self, payment: Int, invoice: Int, cents: Int) -> Int {
       best = i
     }
 
-    at = best else return given
-    @lines[at].cents.push(payment)
+    line = best else break
+    @lines[line].add(payment)
     @payments[payment].unapplied -= 1
+    moves.push(Move { line, payment, cents: 1 })
   }
 
-  cents
+  moves
+}
+
+fn Model.offer_waiting_cash(edit self, invoice: Int) -> List<Move> {
+  var moves = List<Move>()
+  for i in positions(@payments, payment => payment.invoice == invoice) {
+    moves.append(@offer(i, invoice, @payments[i].unapplied))
+  }
+
+  moves
+}
+
+// Makes one of a line's cents unapplied.
+fn Model.free(edit self, line: Int, at: Int) -> Move {
+  payment = @lines[line].remove(at)
+  @payments[payment].unapplied += 1
+  Move { line, payment, cents: -1 }
 }
 
 // Returns the most paid of the held lines that have unreleased cash, and in a tie the later.
 fn Model.next_to_give(self, invoice: Int) -> Int? {
   var best: Int? = none
   for i, line in @lines {
-    if line.invoice != invoice or not @is_held(i) or line.cents.size <= line.stated { continue }
+    if line.invoice != invoice or not @is_held(i) or line.cents.all(cent => cent.is_released) {
+      continue
+    }
+
     if best is some(at) and @lines[at].cents.size * line.due > line.cents.size * @lines[at].due {
       continue
     }
@@ -97,38 +143,64 @@ fn Model.next_to_give(self, invoice: Int) -> Int? {
   best
 }
 
-fn Model.move_held_cash(edit self, dispute: Int) {
-  invoice = @disputes[dispute].invoice
-  undisputed = @lines_of(invoice).filter(at => not @is_held(at))
-  var freed = List<Int>()
-  for _ in 0..undisputed.sum(at => @lines[at].due - @lines[at].cents.size) {
+fn Model.undisputed_unpaid(self, invoice: Int) -> Int {
+  @lines_of(invoice)
+    .filter(at => not @is_held(at))
+    .sum(at => @lines[at].due - @lines[at].cents.size)
+}
+
+fn Model.move_held_cash(edit self, invoice: Int) -> List<Move> {
+  var moves = List<Move>()
+  for _ in 0..@undisputed_unpaid(invoice) {
     line = @next_to_give(invoice) else break
-    payment = @lines[line].cents.pop() else panic("it was chosen for having cash")
-    @payments[payment].unapplied += 1
-    @disputes[dispute].moves.push(Move { line, payment, cents: -1 })
-    freed.push(payment)
+    newest = @lines[line].cents.find_last_where(cent => not cent.is_released)
+      else panic("it was chosen for having one")
+    moves.push(@free(line, newest))
   }
 
-  for payment in freed.sorted() {
-    before = @lines.map(line => line.cents.size)
-    expect @offer(payment, invoice, 1) == 1
-    for line in undisputed.filter(at => @lines[at].cents.size > before[at]) {
-      @disputes[dispute].moves.push(Move { line, payment, cents: 1 })
-    }
+  for payment in moves.map(move => move.payment).sorted() {
+    taken = @offer(payment, invoice, 1)
+    expect taken.size == 1
+    moves.extend(taken)
   }
+
+  moves
 }
 
 // Each of `parts` is a line and the cents to credit it.
 fn Model.credit(edit self, invoice: Int, parts: [(Int, Int)]) {
   var freed = List<Int>()
   for (at, cents) in parts {
-    edit line = @lines[at]
-    line.due -= cents
-    freed.append(line.cents.split_off(min(line.due, line.cents.size)))
+    @lines[at].due -= cents
+    while @lines[at].cents.size > @lines[at].due {
+      freed.push(@free(at, @lines[at].cents.size - 1).payment)
+    }
   }
 
-  for payment in freed { @payments[payment].unapplied += 1 }
   for payment in freed.sorted() { _ = @offer(payment, invoice, 1) }
+}
+
+// Makes all of a payment's cents on these lines unapplied.
+fn Model.withdraw(edit self, payment: Int, lines: [Int]) -> List<Move> {
+  var moves = List<Move>()
+  for line in lines {
+    while @lines[line].cents.find_where(cent => cent.payment == payment) is some(at) {
+      moves.push(@free(line, at))
+    }
+  }
+
+  moves
+}
+
+// Refills each invoice that a correction has `taken` cash from, and records the correction.
+fn Model.finish_correction(edit self, payment: Int, cents: Int, taken: [Move]) {
+  var moves = copy taken
+  for invoice in Set.of(taken.map(move => @lines[move.line].invoice)) {
+    moves.append(@offer_waiting_cash(invoice))
+    moves.append(@move_held_cash(invoice))
+  }
+
+  @corrections.push(ModelCorrection { payment, cents, moves })
 }
 
 // Gives each cent to the line that's furthest short of its exact proportion.
@@ -161,6 +233,10 @@ fn Model.close(edit self, publisher: Int) -> Int? {
   }
 
   if lines.is_empty() { return none }
+  for at in positions(@lines, line => line.publisher == publisher).filter(at => not @is_held(at)) {
+    for edit cent in @lines[at].cents { cent.is_released = true }
+  }
+
   owed = released - @paid(publisher)
   payout = max(owed, 0)
   @statements.push(ModelStatement { publisher, lines, payout, carried_forward: owed - payout })
@@ -188,6 +264,9 @@ type Action =
   | credit(invoice: Pick, parts: Parts)
   | credit_campaign(invoice: Pick, campaign: Campaign, cents: Amount)
   | close(publisher: OneOfTwo)
+  | withdraw(payment: Pick, invoice: Pick)
+  | reverse_payment(payment: Pick)
+  | refund(payment: Pick, cents: Amount?)
 
 // What a large invoice adds to each line. Four of those are nearly the most that it can be for.
 const large = 249_999_999_000
@@ -244,6 +323,15 @@ fn Model.act(edit self, action: Action, reference: Str) {
       payout = @close(publisher) else return expect_refusal(reply, "409 nothing_to_state")
       expect reply.int_at("payout_cents") == payout
     }
+    :withdraw(pick, invoice) => if not @payments.is_empty() {
+      @try_withdrawal(pick % @payments.size, invoice % @buyers.size, reference)
+    }
+    :reverse_payment(pick) => if not @payments.is_empty() {
+      @try_reversal(pick % @payments.size, reference)
+    }
+    :refund(pick, cents) => if not @payments.is_empty() {
+      @try_refund(pick % @payments.size, cents, reference)
+    }
   }
 }
 
@@ -265,7 +353,7 @@ fn Model.try_application(edit self, payment: Int, invoice: Int, cents: Amount?, 
 
   offered: Int = cents else @payments[payment].unapplied
   if offered > @payments[payment].unapplied { return expect_refusal(reply, "409 not_enough_cash") }
-  taken = @offer(payment, invoice, offered)
+  taken = @offer(payment, invoice, offered).size
   if taken == 0 { return expect_refusal(reply, "409 nothing_to_collect") }
   expect reply.int_at("applied_cents") == taken
   expect reply.int_at("unapplied_cents") == @payments[payment].unapplied
@@ -289,18 +377,17 @@ fn Model.try_dispute(
   expect reply.status() == if lines.is_empty() { 400 } else { 201 }
   if lines.is_empty() { return }
   @disputes.push(ModelDispute { invoice, lines })
-  @move_held_cash(@disputes.size - 1)
+  moves = @move_held_cash(invoice)
+  @disputes[@disputes.size - 1].moves = moves
 }
 
 fn Model.try_resolving(edit self, dispute: Int) {
   expect exchange.resolve(dispute + 1).status() == 200
   @disputes[dispute].is_open = false
   invoice = @disputes[dispute].invoice
-  for i in positions(@payments, payment => payment.invoice == invoice) {
-    _ = @offer(i, invoice, @payments[i].unapplied)
-  }
-
-  @move_held_cash(dispute)
+  _ = @offer_waiting_cash(invoice)
+  moves = @move_held_cash(invoice)
+  @disputes[dispute].moves.append(moves)
 }
 
 fn Model.try_credit(edit self, invoice: Int, picks: Parts, reference: Str) {
@@ -333,6 +420,43 @@ fn Model.try_campaign_credit(
   parts = @spread(lines, cents)
   expect column("/credits/{created(reply)}/lines", "cents") == parts.map(part => part.1)
   @credit(invoice, parts)
+}
+
+fn Model.try_withdrawal(edit self, payment: Int, invoice: Int, reference: Str) {
+  reply = exchange.withdraw(payment + 1, invoice + 1, reference)
+  if @buyers[invoice] != @payments[payment].buyer {
+    return expect_refusal(reply, "422 unknown_invoice")
+  }
+
+  if @payments[payment].is_reversed { return expect_refusal(reply, "409 already_reversed") }
+  taken = @withdraw(payment, @lines_of(invoice))
+  if taken.is_empty() { return expect_refusal(reply, "409 nothing_to_withdraw") }
+  expect reply.int_at("cents") == taken.size
+  if @payments[payment].invoice == invoice { @payments[payment].invoice = none }
+  @finish_correction(payment, taken.size, taken)
+}
+
+fn Model.try_reversal(edit self, payment: Int, reference: Str) {
+  reply = exchange.reverse_payment(payment + 1, reference)
+  if @payments[payment].is_reversed { return expect_refusal(reply, "409 already_reversed") }
+  taken = @withdraw(payment, positions(@lines, _ => true))
+  cents = replace(edit @payments[payment].unapplied, 0)
+  expect reply.int_at("cents") == cents
+  @payments[payment].reversed = cents
+  @payments[payment].is_reversed = true
+  @finish_correction(payment, cents, taken)
+}
+
+fn Model.try_refund(edit self, payment: Int, wanted: Amount?, reference: Str) {
+  reply = exchange.refund(payment + 1, reference, wanted)
+  edit refunded = @payments[payment]
+  if refunded.is_reversed { return expect_refusal(reply, "409 already_reversed") }
+  cents: Int = wanted else refunded.unapplied
+  if not (1 <= cents <= refunded.unapplied) { return expect_refusal(reply, "409 not_enough_cash") }
+  expect reply.int_at("cents") == cents
+  refunded.unapplied -= cents
+  refunded.refunded += cents
+  @finish_correction(payment, cents, [])
 }
 
 // ## Comparing
@@ -372,6 +496,9 @@ fn Model.compare_cash(self) {
   for invoice in 0..@buyers.size {
     expect exchange.collected(invoice + 1)
       == @lines_of(invoice).map(at => Int(@lines[at].cents.size))
+
+    // No unreleased cash waits on a held line beside an unpaid one.
+    expect @undisputed_unpaid(invoice) == 0 or @next_to_give(invoice) is none
   }
 
   expect column("/payments", "unapplied_cents") == @payments.map(each => each.unapplied)
@@ -383,25 +510,33 @@ fn Model.compare_entries(self) {
   for at, line in @lines {
     for payment in 0..@payments.size {
       own = entries.filter(entry => entry[0] == at + 1 and entry[1] == payment + 1)
-      cents = positions(line.cents, each => each == payment)
-      expect own.sum(entry => entry[2]) == cents.size
-      expect own.sum(entry => entry[3]) == cents.sum(i => line.share_of(i + 1) - line.share_of(i))
+      expect own.sum(entry => entry[2]) == line.cents.count(cent => cent.payment == payment)
+      expect own.sum(entry => entry[3]) == (line.shares.get(payment) else 0)
     }
   }
 }
 
-// A dispute's entries have just the cents that it moved, on both sides.
-fn Model.compare_moves(self) {
-  fields = ["dispute_id", "line_id", "payment_id", "collected_cents"]
-  for i, dispute in @disputes {
-    listed = rows("/entries", fields, "dispute_id={i + 1}&")
-    by_the_cent = listed.flat_map(entry => {
-      List.filled(entry[3].abs(), (entry[0], entry[1], entry[2], entry[3].sign()))
-    })
+// The entries of a dispute or a correction have just the cents that it moved, on both sides.
+fn compare_moves(cause: Str, id: Int, moves: [Move]) {
+  listed = rows("/entries", [cause, "line_id", "payment_id", "collected_cents"], "{cause}={id}&")
+  by_the_cent = listed.flat_map(entry => {
+    List.filled(entry[3].abs(), (entry[0], entry[1], entry[2], entry[3].sign()))
+  })
 
-    expect by_the_cent.sorted()
-      == dispute.moves.map(move => (i + 1, move.line + 1, move.payment + 1, move.cents)).sorted()
-  }
+  expect by_the_cent.sorted()
+    == moves.map(move => (id, move.line + 1, move.payment + 1, move.cents)).sorted()
+}
+
+fn Model.compare_corrections(self) {
+  expect rows("/corrections", ["payment_id", "cents"])
+    == @corrections.map(each => copy [each.payment + 1, each.cents][..])
+  expect rows("/payments", ["refunded_cents", "reversed_cents", "is_reversed"])
+    == @payments.map(each => copy [each.refunded, each.reversed, Int(each.is_reversed)][..])
+  for i, correction in @corrections { compare_moves("correction_id", i + 1, correction.moves) }
+
+  debts = [0, 1].map(publisher => copy [-@balance(publisher)[3], publisher + 1][..])
+  expect rows("/reports/owed-back", ["owed_cents", "publisher_id"])
+    == debts.filter(debt => debt[0] > 0).sorted().reversed()
 }
 
 fn Model.compare_publisher(self, publisher: Int) {
@@ -453,14 +588,18 @@ fn Model.compare_unpaid_invoices(self) {
 
 fn Model.compare_reports(self) {
   @compare_entries()
-  @compare_moves()
+  for i, dispute in @disputes { compare_moves("dispute_id", i + 1, dispute.moves) }
+  @compare_corrections()
   for publisher in 0..2 { @compare_publisher(publisher) }
   @compare_unpaid_invoices()
 
   cash = admin().get("/reports/cash")
   expect cash.int_at("received_cents")
     == cash.int_at("share_cents") + cash.int_at("fee_cents") + cash.int_at("unapplied_cents")
-  expect cash.int_at("received_cents") == @payments.sum(each => each.cents)
+  expect cash.int_at("received_cents")
+    == @payments.sum(each => each.cents - each.refunded - each.reversed)
+  expect cash.int_at("refunded_cents") == @payments.sum(each => each.refunded)
+  expect cash.int_at("reversed_cents") == @payments.sum(each => each.reversed)
   expect cash.int_at("unapplied_cents") == @payments.sum(each => each.unapplied)
   expect cash.int_at("share_cents") == @lines.sum(line => line.share_of(line.cents.size))
   expect cash.int_at("paid_out_cents") == @statements.sum(each => each.payout)
@@ -526,6 +665,31 @@ test "the server agrees with the model over a long run" (seed: u64) {
   compare(actions)
 }
 
+// These keep to the first buyer, and mostly to one invoice, so that corrections meet statements and
+// disputes on the same lines.
+fn draw_near_corrections(edit rng: random.Rng) -> Action {
+  (pick, other, cents) = (rng.below(12), rng.below(12), rng.between(1, 50))
+  invoice = Int(rng.chance(0.15))
+  match rng.below(20) {
+    0 | 1 => :withdraw(pick, invoice)
+    2 | 3 | 4 => :reverse_payment(pick)
+    5 => :refund(pick, if rng.chance(0.5) { rng.between(1, 9) } else { none })
+    6 => :apply(pick, invoice, none)
+    7 | 8 => :dispute(invoice, [], [other])
+    9 | 10 => :resolve(pick)
+    11 => :credit(invoice, [(other, rng.between(1, 20))])
+    12 | 13 | 14 => :close(rng.below(2))
+    else => :pay(invoice, cents)
+  }
+}
+
+test "the server agrees with the model over a long run with corrections" (seed: u64) {
+  set_time_limit(5m)
+  var rng = random.new(seed), actions = List<Action>()
+  for _ in 0..48 { actions.push(draw_near_corrections(edit rng)) }
+  compare(actions)
+}
+
 test "the server agrees with the model through a hold, a clawback and its recovery" {
   compare([
     :pay(0, 31),
@@ -588,6 +752,32 @@ test "the server agrees with the model as cash leaves lines, comes back and is c
     :credit(0, [(1, 20)]),
     :dispute(0, [:spring], []),
     :credit(0, [(0, 65), (2, 5)]),
+    :close(0),
+    :close(1),
+  ])
+}
+
+test "the server agrees with the model as payments leave from among released cash" {
+  compare([
+    :pay(0, 20),
+    :pay(0, 25),
+    :pay(0, 15),
+    :close(0),
+    :close(1),
+    :pay(0, 90),
+    :apply(0, 1, 30),
+    :dispute(0, [], [1]),
+    :withdraw(1, 0),
+    :apply(0, 0, 12),
+    :refund(1, 5),
+    :reverse_payment(3),
+    :close(1),
+    :resolve(0),
+    :pay(0, 40),
+    :reverse_payment(0),
+    :dispute(0, [], [0]),
+    :credit(0, [(1, 25)]),
+    :reverse_payment(1),
     :close(0),
     :close(1),
   ])
