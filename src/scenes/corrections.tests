@@ -1,6 +1,7 @@
 // Refunds, withdrawals and reversals. A case's number is the one that it had in its ticket.
 import keys
 import sql
+import tasks
 import time
 import server/scenarios { Reply }
 import ./exchange {
@@ -346,5 +347,26 @@ test "cash that was released before there were corrections stays so, until it's 
     expect collected(1) == [30, 30]
     expect reverse_payment(1, "V-1").int_at("cents") == 60
     expect settlement(close(1)) == (0, -60)
+  })
+}
+
+test "corrections and a statement that arrive together use each cent once" {
+  with_server(() => {
+    ads = spring_and_summer()
+    wire = created(pay(ads, "wire 1", 100_500))
+    first = each(0..5)
+    statuses = tasks.map_index(5, i => match (first + i) % 5 {
+      0 => withdraw(wire, ads.invoice, "W-1").status()
+      1 => refund(wire, "R-1").status()
+      2 => close(ads.blog).status()
+      else => reverse_payment(wire, "V-{i}").status()
+    })
+
+    expect statuses.all(status => status is 201 | 409)
+    expect admin().get("/corrections").body.count("reversal") == 1
+    expect amounts("/reports/cash", ["refunded", "reversed"]).sum() == 100_500
+    expect amounts("/reports/cash", ["received", "share", "fee", "unapplied"]) == [0, 0, 0, 0]
+    paid = column("/publishers/{ads.blog}/statements", "payout_cents")
+    expect debts() == paid.map(cents => (ads.blog, cents))
   })
 }

@@ -221,8 +221,16 @@ fn Ads.new(name: Str, billed: [Int]) -> Ads {
   Ads { buyer, invoice: add_invoice(buyer, name, lines), publishers }
 }
 
-// A line or a dispute is given by its position.
-type Step = pay(Int) | dispute(List<Int>) | resolve(Int) | credit(Int, Int) | close(Int)
+// A line, a dispute or a payment is given by its position.
+type Step =
+  | pay(Int)
+  | dispute(List<Int>)
+  | resolve(Int)
+  | credit(Int, Int)
+  | close(Int)
+  | correct(Correction, Int)
+
+type Correction = withdrawal | reversal | refund
 
 fn Ads.take_step(edit self, step: Step, reference: Str) {
   line_ids = lines_of(@invoice, "id")
@@ -244,6 +252,18 @@ fn Ads.take_step(edit self, step: Step, reference: Str) {
       reply = close(@publishers[at])
       expect reply.status() == 201 or refusal(reply) == "409 nothing_to_state"
     }
+    :correct(kind, pick) => {
+      payments = column("/payments?buyer_id={@buyer}", "id")
+      if payments.is_empty() { return }
+      payment = payments[pick % payments.size]
+      reply = match kind {
+        :withdrawal => exchange.withdraw(payment, @invoice, reference)
+        :reversal => exchange.reverse_payment(payment, reference)
+        :refund => exchange.refund(payment, reference)
+      }
+
+      expect reply.status() is 201 | 409
+    }
   }
 }
 
@@ -259,6 +279,11 @@ fn draw_step(edit rng: random.Rng, lines: Int) -> Step {
     5 => :close(rng.below(lines))
     else => :pay(rng.between(1, 600))
   }
+}
+
+fn draw_step_or_correction(edit rng: random.Rng, lines: Int) -> Step {
+  if rng.chance(0.3) { return :correct(Correction.all[rng.below(3)], rng.below(12)) }
+  if rng.chance(0.2) { :close(rng.below(lines)) } else { draw_step(edit rng, lines) }
 }
 
 fn draw_bill(edit rng: random.Rng) -> List<Int> { List.filled_by(4, _ => rng.between(0, 1000)) }
@@ -290,12 +315,53 @@ test "no unreleased cash waits on a held line while an undisputed one is unpaid"
   })
 }
 
+// What a correction must leave alone.
+fn Ads.records(self) -> List<Text> {
+  statements = @publishers.map(id => admin().get("/publishers/{id}/statements").body)
+  statements + ["{lines_of(@invoice, "billed_cents")} {lines_of(@invoice, "credited_cents")}"]
+}
+
+test "whatever is corrected, every cent is accounted for, and none that left is paid out" (
+  seed: u64,
+) {
+  set_time_limit(5m)
+  with_server(() => {
+    var rng = random.new(seed), gone = 0
+    var ads = Ads("Acme", draw_bill(edit rng))
+    for i in 0..20 {
+      step = draw_step_or_correction(edit rng, 4)
+      (records, paid) = (ads.records(), ads.balances("paid"))
+      ads.take_step(step, "step {i}")
+      if step is :correct(_, _) { expect ads.records() == records }
+
+      (is_held, unpaid) = (holds(ads.invoice), lines_of(ads.invoice, "unpaid_cents"))
+      is_short = [0, 1, 2, 3].any(at => not is_held[at] and unpaid[at] > 0)
+      if is_short { expect ads.balances("held") == [0, 0, 0, 0] }
+
+      // Cash that has gone never comes back, and a statement only pays from what a line has now.
+      (cash, gone_before) = (collected(ads.invoice), gone)
+      gone =
+        column("/payments", "refunded_cents").sum() + column("/payments", "reversed_cents").sum()
+      expect gone >= gone_before
+      expect cash.sum() + column("/payments", "unapplied_cents").sum() + gone
+        == column("/payments", "cents").sum()
+      for at, total in ads.balances("paid") { expect total == paid[at] or total <= cash[at] }
+    }
+  })
+}
+
 test "undisputed lines end alike whether a payment or a dispute is recorded first" (seed: u64) {
   set_time_limit(5m)
+  has_corrections = each(false, true)
   with_server(() => {
     var rng = random.new(seed)
     billed = draw_bill(edit rng)
-    earlier = List.filled_by(rng.below(9), _ => draw_step(edit rng, 4))
+    earlier = if has_corrections {
+      List.filled_by(14, _ => draw_step_or_correction(edit rng, 4))
+    } else {
+      List.filled_by(rng.below(9), _ => draw_step(edit rng, 4))
+    }
+
     payment = Step.pay(rng.between(1, 2000))
     objection = Step.dispute([rng.below(4), rng.below(4)])
 

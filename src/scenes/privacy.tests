@@ -63,6 +63,7 @@ test "a publisher can't tell of another's disputes, credits, fee or statements o
     _ = worlds.secretly(owner: bo, outsiders: [ann, anonymous()], () => {
       expect exchange.set_fee(ads.blog, 500).status() == 200
       expect resolve(created(dispute(ads.invoice, "D-2", line_ids: [2]))).status() == 200
+      _ = created(exchange.reverse_payment(created(pay(ads, "bounced", 90)), "V-1"))
       _ = created(pay(ads, "wire 2", 170))
       expect close(ads.blog).status() == 201
       _ = created(credit(ads.invoice, "CN-1", [(2, 200)]))

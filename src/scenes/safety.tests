@@ -29,6 +29,24 @@ test "whatever fails, a payment, a credit and a statement that are sent again ea
   })
 }
 
+test "whatever fails, a refund and a reversal that are sent again each count once" {
+  set_time_limit(5m)
+  with_server(() => {
+    ads = small_exchange()
+    (first, second) = (created(pay(ads, "wire 1", 1000)), created(pay(ads, "wire 2", 1150)))
+    simulate(() => {
+      _ = exchange.refund(second, "R-1", 100)
+      _ = exchange.reverse_payment(first, "V-1")
+    })
+
+    expect exchange.refund(second, "R-1", 100).status() is 201 | 409
+    expect exchange.reverse_payment(first, "V-1").status() is 201 | 409
+    expect column("/corrections", "cents").sorted() == [100, 1000]
+    expect collected(ads.invoice) == [600, 300, 100]
+    expect column("/payments", "unapplied_cents") == [0, 50]
+  })
+}
+
 // Returns the database's reason for refusing a write that no handler sends.
 fn refusal_of(write: Sql) -> Text {
   with db.Pool = db.new_pool(), Db = test_db.of_scene() {
@@ -161,5 +179,43 @@ test "the database refuses a statement or a credit that leaves something out" {
 
     expect refusal_of("insert into credit values (9, 1, 'CN-2', 'Bots', 5)")
       .contains("credit_equals_its_lines")
+  })
+}
+
+test "the database refuses to undo a correction, or to use cash that has gone" {
+  with_server(() => {
+    ads = small_exchange()
+    _ = created(exchange.reverse_payment(created(pay(ads, "wire 1", 500)), "V-1"))
+    _ = created(
+      exchange.refund(created(exchange.send_payment(ads.buyer, none, "wire 2", 9)), "R-1")
+    )
+
+    cases: List<(Sql, Str)> = [
+      ("update correction set reason = 'Other'", "correction_never_changes"),
+      (
+        """
+          with removed as (delete from correction where payment_id = 2)
+          update payment set refunded_cents = 0, unapplied_cents = 9 where id = 2
+          """,
+        "correction_is_kept",
+      ),
+      (
+        "update payment set refunded_cents = 0, unapplied_cents = 9 where id = 2",
+        "corrections_add_up",
+      ),
+      ("update payment set is_reversed = false where id = 1", "corrections_add_up"),
+      ("insert into correction values (9, 1, 'reversal', 'V-2', 'Again', 0)", "corrections_add_up"),
+      ("update payment set unapplied_cents = 1 where id = 1", "reversed_payment_is_empty"),
+      ("update payment set unapplied_cents = 1 where id = 2", "payment_adds_up"),
+      (
+        """
+          with added as (insert into entry values (99, 1, 1, 5, 1, 4, 5))
+          update line set collected_cents = 5 where id = 1
+          """,
+        "payment_adds_up",
+      ),
+    ]
+
+    for (write, rule) in cases { expect refusal_of(write).contains(rule) }
   })
 }

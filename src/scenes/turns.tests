@@ -55,7 +55,17 @@ test "a publisher can read its balance while a day's payments wait for their tur
   })
 }
 
-type Change = invoice | payment | application | dispute | resolution | credit | statement
+type Change =
+  | invoice
+  | payment
+  | application
+  | dispute
+  | resolution
+  | credit
+  | statement
+  | withdrawal
+  | reversal
+  | refund
 
 // An exchange in which each kind of change would be accepted.
 fn set_up() -> SmallExchange {
@@ -84,6 +94,9 @@ fn Change.send(self, by: TestClient) -> Reply {
       `{"reference":"CN-1","reason":"Bots","campaign":"spring","cents":800}`,
     )
     :statement => ("/publishers/1/statements", "")
+    :withdrawal => ("/payments/2/withdrawals", `{"reference":"W-1","reason":"Typo","invoice_id":1}`)
+    :reversal => ("/payments/2/reversal", `{"reference":"V-1","reason":"Bounced"}`)
+    :refund => ("/payments/1/refunds", `{"reference":"R-1","reason":"Too much"}`)
   }
 
   by.with_header("idempotency-key", "{Random.below(1 << 40)}").post(path, body)
@@ -134,7 +147,8 @@ test "a payment that's waiting isn't recorded once its sender's token is revoked
 
 fn books() -> List<Text> {
   paths = [
-    "/invoices", "/payments", "/disputes", "/credits", "/entries", "/publishers/1/statements",
+    "/invoices", "/payments", "/disputes", "/credits", "/corrections", "/entries",
+    "/publishers/1/statements",
   ]
   paths.map(path => admin().get(path).body)
 }
@@ -186,7 +200,7 @@ fn recorded_times() -> List<Int> {
   rows = test_db.rows("""
     select floor(extract(epoch from at) * 1000) from (
       select posted_at as at from entry union all select closed_at from statement
-      union all select issued_at from credit
+      union all select issued_at from credit union all select made_at from correction
       union all select opened_at from dispute union all select resolved_at from dispute) times
     where at is not null order by at
     """)
