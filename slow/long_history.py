@@ -41,3 +41,7 @@ with running(int(os.environ["PORT"])) as server:
     assert close()["carried_forward_cents"] == -2 * LINES
     assert server.get(f"/entries?payment_id={last}")["items"][0]["collected_cents"] == 1
     assert server.get("/reports/cash")["unapplied_cents"] == 2 * LINES
+
+    server.create("/payments/1/reversal", reference="V-1", reason="Bounced")
+    assert server.get(path)["unpaid_cents"] == 0
+    assert server.get("/reports/cash")["unapplied_cents"] == LINES

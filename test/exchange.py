@@ -63,3 +63,10 @@ def running(port):
     finally:
         process.terminate()
         process.wait()
+
+
+def timed(name, step):
+    began = time.monotonic()
+    result = step()
+    print(f"{name}: {time.monotonic() - began:.2f} s", flush=True)
+    return result

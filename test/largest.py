@@ -1,21 +1,12 @@
 #!/usr/bin/env python3
 """Takes the largest invoice, with the longest names, through every route that reads its lines."""
 import os
-import time
 
-from exchange import running
+from exchange import running, timed
 
 LINES = 10_000
 TOTAL = 10**12
 CAMPAIGN = "\U0001F4B0" * 200
-
-
-def timed(name, step):
-    began = time.monotonic()
-    result = step()
-    print(f"{name}: {time.monotonic() - began:.2f} s", flush=True)
-    return result
-
 
 with running(int(os.environ["PORT"])) as server:
     buyer = server.create("/buyers", name="Acme")["id"]
