@@ -277,27 +277,34 @@ pub fn credit(edit line: Line, cents: Cents, history: [Entry]) -> List<Entry> {
   entries
 }
 
-// Returns the entry that takes all of one payment's cash from a line that has some. The cents that
-// stay are released just if they were before.
+// Returns the entry that takes all of one payment's cash from a line that has some.
 pub fn withdraw(edit line: Line, payment_id: Int, history: [Entry]) -> Entry {
   require is_history_of(history, line)
-  spec own = cash_from(left_by(history), payment_id)
-  spec released = min((old line).released_cents, (old line).collected_cents)
-  spec own_unreleased =
-    brought_by(left_by(history), payment_id, (old line).collected_cents - released)
-  claim line == Line {
-    ..old line,
-    collected_cents: old line.collected_cents - own,
-    released_cents: released - (own - own_unreleased),
-  }
+  spec start = old line
+  spec unreleased = max(start.collected_cents - start.released_cents, 0)
+  claim line
+    == Line { ..start, collected_cents: line.collected_cents, released_cents: line.released_cents }
 
+  claim line.collected_cents == start.collected_cents - cash_from(left_by(history), payment_id)
   claim result.line_id == line.id and result.payment_id == payment_id
   claim result.line_total_cents == line.collected_cents
-  claim result.split.moves(old line.collected_cents, line.collected_cents, line.fee_bps)
+  claim result.split.moves(start.collected_cents, line.collected_cents, line.fee_bps)
+
+  // The line is left with none of that payment's cash, and with all the rest in the same order.
+  claim left_by(history + [result]) == without(left_by(history), payment_id)
+
+  // Each cent that stays is unreleased just if it was before.
+  claim line.collected_cents - line.released_cents
+    == unreleased - brought_by(left_by(history), payment_id, unreleased)
 
   layers = layers_of(history)
   var below = Int(line.collected_cents), kept = 0, still_released = 0
-  for layer in layers {
+  for at, layer in layers {
+    invariant below == start.collected_cents - cash_in(layers[..at])
+    invariant kept == cash_in(layers[..at]) - cash_from(layers[..at], payment_id)
+    invariant kept - still_released
+      == min(unreleased, cash_in(layers[..at])) - brought_by(layers[..at], payment_id, unreleased)
+
     below -= layer.cents
     if layer.payment_id == payment_id { continue }
     kept += layer.cents
@@ -305,6 +312,42 @@ pub fn withdraw(edit line: Line, payment_id: Int, history: [Entry]) -> Entry {
   }
 
   entry = entry_for(line, payment_id, kept)
+  proof others_keep_their_order(history, entry)
   line = Line { ..line, collected_cents: kept, released_cents: still_released }
   entry
+}
+
+pub spec fn without(layers: [Layer], payment_id: Int) -> [Layer] {
+  layers.filter(layer => layer.payment_id != payment_id)
+}
+
+proof fn others_keep_their_order(history: [Entry], last: Entry) {
+  spec own = cash_from(left_by(history), last.payment_id)
+
+  require own <= -last.split.collected_cents
+
+  claim left_by(history + [last]) == without(left_by(history), last.payment_id)
+  claim every id: Int {
+    taken_by(history + [last], id)
+      == taken_by(history, id)
+        + if id == last.payment_id { -last.split.collected_cents - own } else { 0 }
+  }
+
+  if not history.is_empty() {
+    prove (history + [last])[1..] == history[1..] + [last]
+    others_keep_their_order(history[1..], last)
+  }
+}
+
+// Cash that reaches a line is its newest, and leaves the rest as it was.
+pub proof fn new_cash_is_newest(history: [Entry], last: Entry) {
+  require last.split.collected_cents > 0
+  claim left_by(history + [last])
+    == [Layer { payment_id: last.payment_id, cents: last.split.collected_cents }] + left_by(history)
+  claim every id: Int { taken_by(history + [last], id) == taken_by(history, id) }
+
+  if not history.is_empty() {
+    prove (history + [last])[1..] == history[1..] + [last]
+    new_cash_is_newest(history[1..], last)
+  }
 }
