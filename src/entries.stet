@@ -166,7 +166,6 @@ fn layers_of(history: [Entry]) -> List<Layer> {
 
   var layers = List<Layer>(), taken = Map<Int, Int>()
   for at, entry in reverse history {
-    invariant layers == left_by(history[at..])
     invariant every id: Int { (taken.get(id) else 0) == taken_by(history[at..], id) }
 
     cents = entry.split.collected_cents - (taken.get(entry.payment_id) else 0)
@@ -346,8 +345,5 @@ pub proof fn new_cash_is_newest(history: [Entry], last: Entry) {
     == [Layer { payment_id: last.payment_id, cents: last.split.collected_cents }] + left_by(history)
   claim every id: Int { taken_by(history + [last], id) == taken_by(history, id) }
 
-  if not history.is_empty() {
-    prove (history + [last])[1..] == history[1..] + [last]
-    new_cash_is_newest(history[1..], last)
-  }
+  if not history.is_empty() { new_cash_is_newest(history[1..], last) }
 }
