@@ -3,7 +3,7 @@
 An advertising exchange's HTTP service, on Postgres. It links each line of a buyer's invoice to the publisher behind it, traces payments and credits to those lines, takes the exchange's fee, and releases each publisher's share on numbered statements as its money is collected. A statement says how much to pay. Sending that money is left to you.
 
 ## Running it
-Build it with `stet build`. It needs Postgres 14 or later, and creates its own tables. Any number of copies can share a database.
+Build it with `stet build`. It needs Postgres 14 or later, and creates its own tables. Any number of copies can share a database. Stop any that's from before corrections before you make one. Such a build won't start again once a newer one has run.
 
     export ADMIN_TOKEN=$(openssl rand -hex 16)
     kit/bin/with-database tmp/main &
@@ -39,16 +39,21 @@ Callers send a bearer token. Amounts are whole cents, and `fee_bps` is in hundre
 | `GET /invoices?buyer_id=`, `/invoices/:id`, `/invoices/:id/lines` | What's billed, credited, collected and unpaid |
 | `POST /payments` | As above. Without an `invoice_id`, all of it stays unapplied |
 | `POST /payments/:id/applications` | `invoice_id`, `cents?`. Applies unapplied cash. It needs an `Idempotency-Key` and has no reference, so one that's sent again after a day, or from another account, is applied again |
-| `GET /payments?buyer_id=&has_unapplied=`, `/payments/:id` | |
+| `GET /payments?buyer_id=&has_unapplied=`, `/payments/:id` | With what's unapplied, refunded and reversed, and `is_reversed` |
+| `POST /payments/:id/withdrawals` | `reference`, `reason`, `invoice_id`. Makes all of the payment's cash on that invoice unapplied, and the payment stops naming it. The invoice is then treated as when a dispute is resolved |
+| `POST /payments/:id/reversal` | `reference`, `reason`. Cancels all of the payment but its refunds, and treats each invoice that lost cash in the same way |
+| `POST /payments/:id/refunds` | `reference`, `reason`, `cents?`. Records that unapplied cash, by default all of it, went back to the buyer |
+| `GET /corrections?payment_id=` | Withdrawals, reversals and refunds, oldest first. None can be changed or undone |
 | `POST /invoices/:id/disputes` | `reference`, `reason`, and `campaigns`, `line_ids` or both. Holds those lines, and moves held cash that no statement has released to the invoice's unpaid, undisputed lines |
 | `POST /disputes/:id/resolve` | Lifts the hold, and moves cash from lines that are still held in the same way. If the buyer was right, issue the credit first |
 | `GET /disputes?invoice_id=&is_open=`, `/disputes/:id` | |
 | `POST /invoices/:id/credits` | `reference`, `reason`, and either `lines` of `line_id` and `cents`, or a `campaign` and `cents` |
 | `GET /credits?invoice_id=`, `/credits/:id/lines` | |
-| `GET /entries?payment_id=&credit_id=&dispute_id=&line_id=` | Whose cash went to or from which line, with its fee and share. Both sides of a move have the `dispute_id` of the dispute whose opening or resolving made it, and no other entry has one |
+| `GET /entries?payment_id=&credit_id=&dispute_id=&correction_id=&line_id=` | Whose cash went to or from which line, with its fee and share. Both sides of a move have the `dispute_id` of the dispute whose opening or resolving made it, and no other entry has one. Each entry that a correction causes, including offers and moves, has its `correction_id` instead |
 | `POST /publishers/:id/statements` | Closes the next statement |
 | `GET /reports/unpaid-invoices` | Ranked by the publishers' money that each holds up |
-| `GET /reports/cash` | All cash received, as shares, fees and unapplied cash |
+| `GET /reports/cash` | All cash received, as shares, fees and unapplied cash. Refunded and reversed cash is shown apart, and doesn't count as received |
+| `GET /reports/owed-back` | The publishers whose `payable_cents` is negative, with the largest debt first |
 
 | A publisher for itself, and staff for any | |
 |-|-|
@@ -59,27 +64,28 @@ Callers send a bearer token. Amounts are whole cents, and `fee_bps` is in hundre
 
 `GET /healthz` needs no token. NOTES.md has the finer rules, and the open questions.
 
-An invoice may have 10,000 lines in 20 MiB of JSON, and an invoice, a payment or a credit may be for 10¹² cents. Changes of money take turns, and other requests don't wait for them. One on the largest invoice takes a few seconds, and 0.4 to 1 s more for each earlier payment whose cash it moves. A statement takes about 1.5 s for each 10,000 lines. A change that isn't done in ten minutes, counting its wait, is rolled back. That allows a statement of about four million lines, or a dispute or a credit that moves 600 to 1,500 payments on the largest invoice.
+An invoice may have 10,000 lines in 20 MiB of JSON, and an invoice, a payment or a credit may be for 10¹² cents. Changes of money take turns, and other requests don't wait for them. One on the largest invoice takes a few seconds, and 0.4 to 1 s more for each earlier payment whose cash it moves. Reversing the first of 100 payments on it takes about 10 s, and a reversal takes about 3 s for each such invoice that it reaches. A statement takes about 1.5 s for each 10,000 lines. A change that isn't done in ten minutes, counting its wait, is rolled back. That allows a statement of about four million lines, or a dispute, a credit or a correction that moves 600 to 1,500 payments on the largest invoice.
 
 ## How sure it is
 **Proved,** of the functions that work out the amounts, for every call that returns:
 - A payment gives an invoice's undisputed lines all that they can take, and not a cent more than was paid. It gives nothing to a held line, and takes from none. A line only gets a cent if that would have left no other undisputed line less paid, and a tie goes to the earlier (src/pro_rata.stet).
 - Each of a payment's entries names a line that took cash, with that line's amount and the fee at its rate. Each line's entries add up to just its own new share and fee, and none of those is negative (src/entries.stet).
 - Two part payments in a row, from any starting point, leave every line just as one payment of their sum does. Their entries give each line the same share and fee too (src/pro_rata.stet, src/entries.stet).
-- Held lines give up all the unreleased cash that the undisputed ones can take, and no more. Each keeps what its statements have, and no other line gives any. A held line only keeps an unreleased cent if each line that gave was more paid when it did, or as paid and later. Paying that cash to the lines leaves their total as it was, and none waiting on a held line while an undisputed one is unpaid (src/pro_rata.stet).
+- Held lines give up all the unreleased cash that the undisputed ones can take, and no more. Each keeps its released cash, and no other line gives any. A held line only keeps an unreleased cent if each line that gave was more paid when it did, or as paid and later. Paying that cash to the lines leaves their total as it was, and none waiting on a held line while an undisputed one is unpaid (src/pro_rata.stet).
 - A credit takes back just what a line has collected beyond what's still due, and a move just what the line gives up, with its fee and share. Those are the line's newest cents, and each payment gets back as many of them as it brought (src/entries.stet).
+- A withdrawal or a reversal takes from a line just the cash that its payment has there, in one entry that leaves the fee and share of the new total. The line then has none of that payment's cash, and all the rest in the same order. Each cent that stays is released just if it was before (src/entries.stet).
 - A credit can be spread over a campaign just when that much is left to credit on it. Its parts add up to the credit, and go only to that campaign's lines. Each of those lines gets less than a cent more or less than its exact proportion, and no more than is left on it. A credit by lines is refused just when it names a line twice, one that isn't on the invoice, or one for more than is left (src/credits.stet).
-- A statement releases, line by line and at each one's rate, all the new cash of the undisputed lines that it's given, and none of a held one's. It takes off every credit, and never releases more of a line than that has collected. Its totals are the sums of its lines. It pays their share, less what the publisher owes back, and carries any shortfall forward (src/payouts.stet).
+- A statement releases, line by line and at each one's rate, all the new cash of the undisputed lines that it's given, and none of a held one's. It takes off whatever a line has lost to credits, corrections and moves and not had replaced, and never releases more of a line than that has collected. Its totals are the sums of its lines. It pays their share, less what the publisher owes back, and carries any shortfall forward (src/payouts.stet).
 
-The proofs stop at those functions. Loading the right lines for them in the right order and each only once, saving their answers, noticing that a dispute has cash to move, and offering the cash that a credit or a move frees to other lines, payment by payment, are only tested.
+The proofs stop at those functions. Loading the right lines for them in the right order and each only once, saving their answers, noticing that there's held cash to move, and offering freed or waiting cash to other lines, payment by payment, are only tested. So are finding the lines that have a corrected payment's cash, and marking cash as released when a statement closes.
 
 **Checked at run time:**
-- Before a credit or a move takes cash from a line, the line's entries have to lead without a break from nothing to its total. The proof about whose cash that is relies on that.
-- Before each commit, Postgres checks that each payment equals its shares, fees and unapplied cash, that cash stays with its buyer, and that no line collects more than is due. It checks that just the disputed lines are held, and that they take and release no new cash. It checks that cash only leaves a line for a credit or a dispute. It checks that a new credit equals its lines. It checks that a statement has only its own publisher's collected cash, leaves out no credit and no undisputed cash, follows the last in number and balance, and never changes or gains a line. It lets no payment, line or entry be deleted (src/database.stet).
+- Before a credit, a correction or a move takes cash from a line, the line's entries have to lead without a break from nothing to its total, and give no payment back more than it had there. The proofs about whose cash that is rely on that.
+- Before each commit, Postgres checks that each payment equals its shares, fees and unapplied, refunded and reversed cash, that cash stays with its buyer, and that no line collects more than is due. It checks that just the disputed lines are held, and that they take and release no new cash. It checks that cash only leaves a line for a credit, a dispute or a correction. It checks that a payment's refunded and reversed cash equal its corrections, which never change, and that a reversed payment has no other cash. It checks that a new credit equals its lines. It checks that a statement has only its own publisher's collected cash, leaves out no credit and no undisputed cash, follows the last in number and balance, and never changes or gains a line. It lets no payment, line, entry or correction be deleted (src/database.stet).
 
 **Only tested:**
-- The server as a whole. src/scenes/model.tests takes generated payments, applications, disputes, credits, fees and statements through it and through a model that moves one cent at a time. It compares refusals, entries, statements, balances, uncollected lines and both reports. Its lines reach 250 billion cents, but its payments and credits are under 100.
-- That undisputed lines end alike whether a payment or a dispute is recorded first. src/scenes/moves.tests tries both orders after generated histories.
+- The server as a whole. src/scenes/model.tests takes generated payments, applications, disputes, credits, corrections, fees and statements through it and through a model that moves one cent at a time. It compares refusals, entries, statements, balances, uncollected lines and all three reports. Its lines reach 250 billion cents, but its payments and credits are under 100.
+- That undisputed lines end alike whether a payment or a dispute is recorded first. src/scenes/moves.tests tries both orders after generated histories, with and without corrections. It also checks that a correction changes no statement, bill or credit, and that no statement pays from cash that has gone.
 - Which lines get the odd cents of a campaign's credit.
 - Who may see and do what. src/scenes/privacy.tests checks that a publisher's replies are the same, byte for byte, when others on its invoice have different amounts, disputes, credits, fees or statements, as long as its own lines collect the same. It doesn't compare timing. NOTES.md says what a publisher can still work out.
 - Races, retries and crashes, and what happens while a change waits for its turn (src/scenes/turns.tests). The scripts in test/ and slow/ run the built program at its limits.
