@@ -184,6 +184,8 @@ pub spec fn cash_from(layers: [Layer], payment_id: Int) -> Int {
 
 // How many of a line's `newest` cents came from one payment.
 pub spec fn brought_by(layers: [Layer], payment_id: Int, newest: Int) -> Int {
+  claim if newest <= 0 { result == 0 }
+
   oldest = layers.last() else return 0
   newer = layers[..layers.size - 1]
   overlap = max(min(oldest.cents, newest - cash_in(newer)), 0)
