@@ -168,9 +168,12 @@ fn layers_of(history: [Entry]) -> List<Layer> {
   for at, entry in reverse history {
     invariant every id: Int { (taken.get(id) else 0) == taken_by(history[at..], id) }
 
-    cents = entry.split.collected_cents - (taken.get(entry.payment_id) else 0)
+    taken_later = taken.get(entry.payment_id) else 0
+    cents = entry.split.collected_cents - taken_later
     if cents > 0 { layers.push(Layer { payment_id: entry.payment_id, cents }) }
-    taken[entry.payment_id] = max(-cents, 0)
+
+    // A line may have thousands of payments, so those that nothing is taken from are left out.
+    if taken_later > 0 or cents < 0 { taken[entry.payment_id] = max(-cents, 0) }
   }
 
   layers
