@@ -179,6 +179,20 @@ fn layers_of(history: [Entry]) -> List<Layer> {
   layers
 }
 
+// A line's cash at a cut-off: all that it had then, and how much of that has stayed on it since.
+pub data AtCutoff { total_cents: Cents, kept_cents: Cents }
+
+// Looks back from a line's total. `later` is its entries after the cut-off, oldest first.
+pub fn at_cutoff(collected_cents: Cents, later: [Entry]) -> AtCutoff {
+  claim result.total_cents == collected_cents - later.sum(entry => entry.split.collected_cents)
+  claim result.kept_cents == collected_cents - cash_in(left_by(later))
+
+  AtCutoff {
+    total_cents: collected_cents - later.sum(entry => entry.split.collected_cents),
+    kept_cents: collected_cents - layers_of(later).sum(layer => layer.cents),
+  }
+}
+
 pub spec fn cash_in(layers: [Layer]) -> Int { layers.sum(layer => layer.cents) }
 
 pub spec fn cash_from(layers: [Layer], payment_id: Int) -> Int {

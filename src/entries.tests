@@ -150,3 +150,20 @@ test "a line's cash leaves as if each cent were kept apart" (changes: List<Chang
     expect lines[0].released_cents == cents.count(cent => cent.1)
   }
 }
+
+test "cash that comes after a cut-off doesn't make up for cash that has left since" {
+  var lines: List<Line> = [Line { id: 1, fee_bps: 1500, billed_cents: 100 }]
+  var history = apply(edit lines, Cash { payment_id: 7, cents: 50 })
+  history.append(apply(edit lines, Cash { payment_id: 8, cents: 30 }))
+  expect at_cutoff(80, []) == AtCutoff { total_cents: 80, kept_cents: 80 }
+  expect at_cutoff(80, history[1..]) == AtCutoff { total_cents: 50, kept_cents: 50 }
+
+  history.push(withdraw(edit lines[0], 7, history))
+  history.append(apply(edit lines, Cash { payment_id: 7, cents: 50 }))
+  expect at_cutoff(80, history[1..]) == AtCutoff { total_cents: 50, kept_cents: 0 }
+  expect at_cutoff(80, history[2..]) == AtCutoff { total_cents: 80, kept_cents: 30 }
+
+  // A credit takes the newest cash first.
+  history.append(credit(edit lines[0], 80, history))
+  expect at_cutoff(20, history[2..]) == AtCutoff { total_cents: 80, kept_cents: 20 }
+}

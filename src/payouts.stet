@@ -1,5 +1,6 @@
 // Works out what a publisher's next statement releases and pays.
 import sql { Row }
+import ./entries { AtCutoff }
 import ./money { Cents, FeeRate, Split }
 
 // One of the publisher's lines. Earlier statements have `stated_cents` of its cash, which may be
@@ -10,6 +11,21 @@ pub data Earning is Row {
   collected_cents: Cents,
   stated_cents: Cents,
   is_held: Bool,
+}
+
+// Returns the line as a statement with a cut-off counts it. That's as it was then, except that
+// statements gain no cash that has since left it, which may have bounced or be another line's by
+// now.
+pub fn Earning.as_of(self, cash: AtCutoff) -> Earning {
+  claim result == Earning { ..self, collected_cents: result.collected_cents }
+  claim result.collected_cents <= cash.total_cents
+  claim if result.collected_cents > @stated_cents { result.collected_cents <= cash.kept_cents }
+
+  // It counts less than the line had only as far as it has to.
+  claim result.collected_cents == cash.total_cents
+    or result.collected_cents == max(@stated_cents, cash.kept_cents)
+
+  Earning { ..self, collected_cents: min(cash.total_cents, max(@stated_cents, cash.kept_cents)) }
 }
 
 pub data Release is Row { line_id: Int, split: Split }

@@ -24,3 +24,14 @@ test "what a publisher owes back comes off its later statements" {
   second = settled([earning(500, 0)], first.carried_forward_cents)
   expect (second.payout_cents, second.carried_forward_cents) == (80, 0)
 }
+
+fn counted(stated_cents: Cents, total_cents: Cents, kept_cents: Cents) -> Cents {
+  earning(900, stated_cents).as_of(AtCutoff { total_cents, kept_cents }).collected_cents
+}
+
+test "a cut-off counts what a line had then, but adds no cash that has left since" {
+  expect counted(stated_cents: 100, total_cents: 500, kept_cents: 500) == 500
+  expect counted(stated_cents: 100, total_cents: 500, kept_cents: 300) == 300
+  expect counted(stated_cents: 100, total_cents: 500, kept_cents: 0) == 100
+  expect counted(stated_cents: 700, total_cents: 500, kept_cents: 0) == 500
+}
