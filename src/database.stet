@@ -448,5 +448,50 @@ pub Migrations is db.Schema {
         on line (publisher_id) where still_released_cents is not null
         """,
     ),
+    // A statement with a cut-off may leave still_released_cents set, so that later cash can move.
+    db.step("add_statement_through", "alter table statement add through timestamptz"),
+    db_rules.on_insert(
+      "statement_leaves_no_line_out_2",
+      "statement",
+      """
+        new.through is not null or not exists (
+          select 1 from line
+          where publisher_id = new.publisher_id
+            and (collected_cents < stated_cents or (collected_cents > stated_cents and not is_held)))
+        """,
+    ),
+    // Statements have no more of a line than it had at the cut-off. Unless it's held, they have at
+    // least what it has now, less all that has reached it since.
+    db_rules.on_insert(
+      "statement_keeps_to_its_cutoff",
+      "statement",
+      """
+        new.through is null or not exists (
+          select 1 from line
+          where publisher_id = new.publisher_id
+            and (collected_cents <> stated_cents or still_released_cents is not null or exists (
+              select 1 from statement_line where line_id = line.id and number = new.number))
+            and (
+              select line.stated_cents > line.collected_cents - coalesce(sum(dated.cents), 0)
+                or (not line.is_held and line.stated_cents
+                  < line.collected_cents - coalesce(sum(greatest(dated.cents, 0)), 0))
+              from (
+                select entry.collected_cents as cents,
+                  bool_or(entry.posted_at > new.through) over (order by entry.id) as is_later
+                from entry where entry.line_id = line.id) dated
+              where dated.is_later))
+        """,
+    ),
+    db_rules.drop("statement_leaves_no_line_out"),
+    db_rules.on_insert(
+      "cutoff_follows_the_last",
+      "statement",
+      """
+        new.through is null or (new.through <= new.closed_at and not exists (
+          select 1 from statement
+          where publisher_id = new.publisher_id and number = new.number - 1
+            and coalesce(through, closed_at) > new.through))
+        """,
+    ),
   ]
 }

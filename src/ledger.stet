@@ -6,10 +6,10 @@ import server/http
 import server/row_ids { Id }
 import server/verbs { Verbs }
 import ./access { Bookkeeper, Corrections, Credits, Disputes, Finance, Invoices }
-import ./entries { Cash, Entry }
+import ./entries { AtCutoff, Cash, Entry }
 import ./fields { Paging }
 import ./lines { Line }
-import ./money { PositiveCents }
+import ./money { Cents, PositiveCents }
 import ./pro_rata
 
 pub fn add_routes(edit router: access.Router) { router.read("GET /entries", list_entries) }
@@ -117,9 +117,15 @@ pub fn withdraw(
     [entry]
   })
 
+  limit_released(keeper, edit tx, changed.map(line => (line.id, line.released_cents)))
+}
+
+// Records that only so many of each line's oldest cents are released, whatever statements have of
+// it.
+pub fn limit_released(keeper: Bookkeeper, edit tx: Tx, limits: [(Int, Cents)]) {
   // Postgres searches the list for each line, so it's kept short.
-  for batch in changed.chunks(250) {
-    (ids, amounts) = (batch.map(line => line.id), batch.map(line => Int(line.released_cents)))
+  for batch in limits.chunks(250) {
+    (ids, amounts) = (batch.map(((id, _)) => id), batch.map(((_, cents)) => Int(cents)))
     tx.execute("""
       update {keeper.lines()}
       set still_released_cents = ({amounts}::bigint[])[array_position({ids}::bigint[], id)]
@@ -144,7 +150,8 @@ pub fn move_held_cash(keeper: Bookkeeper, edit tx: Tx, invoice_id: Id<Invoices>,
   _ = apply(keeper, edit tx, invoice_id, freed, cause)
 }
 
-// A line's released cash is what its statements have of it, unless a correction has left it less.
+// A line's released cash is what its statements have of it, unless a correction or a cut-off has
+// left it less.
 const released_cents: Sql = "least(stated_cents, still_released_cents)"
 
 // This is several times quicker than loading a large invoice's lines.
@@ -181,6 +188,31 @@ fn free_cash(
   posted.update_totals(keeper, edit tx)
   freed = posted.cents_by_payment.map((payment_id, cents) => Cash { payment_id, cents: -cents })
   freed.sorted_by(cash => cash.payment_id)
+}
+
+// Returns each line's cash at a cut-off, given its id and what it has collected by now.
+pub fn cash_at(
+  keeper: Bookkeeper,
+  edit tx: Tx,
+  totals: [(Int, Cents)],
+  cutoff: Moment,
+) -> List<AtCutoff> {
+  var found = List<AtCutoff>()
+  for batch in totals.chunks(lines_per_batch(keeper, edit tx, totals.map(((id, _)) => id))) {
+    // No entry counts before an earlier one of its line does, even if a clock was set back.
+    line_ids = batch.map(((id, _)) => id)
+    later = tx.all<Entry>("""
+      select line_id, payment_id, collected_cents, fee_cents, share_cents, line_total_cents
+      from (
+        select *, bool_or(posted_at > {cutoff}) over (partition by line_id order by id) as is_later
+        from {keeper.entries()} where line_id = any({line_ids})) dated
+      where is_later order by id
+      """)
+      .group_by(entry => entry.line_id)
+    for (id, cents) in batch { found.push(entries.at_cutoff(cents, later.get(id) else [])) }
+  }
+
+  found
 }
 
 // Returns how many of these lines' histories a change can have in memory at once.

@@ -10,6 +10,8 @@ import server/row_ids { Id }
 import server/verbs { Verbs }
 import ./access { Bookkeeper, Finance, Publishers, Reader }
 import ./fields { Paging }
+import ./ledger
+import ./money { Cents }
 import ./payouts { Balance, Draft, Earning, Release }
 import ./turns
 
@@ -24,6 +26,7 @@ data Statement is Json, Row {
   publisher_id: Int,
   number: Int,
   closed_at: Moment,
+  through: Moment?,
   collected_cents: Int,
   fee_cents: Int,
   share_cents: Int,
@@ -37,22 +40,38 @@ data StoredLine is Row { publisher_id: Id<Publishers>, number: Int, release: Rel
 // How many lines a statement has in memory at once.
 const lines_per_batch = 1000
 
-fn close(keeper: Bookkeeper, edit tx: Tx, publisher_id: Id<Publishers>) -> Created<Statement> {
+// Entries that were posted after `through` wait for a later statement.
+data NewStatement is Json { through: Moment? }
+
+fn close(
+  keeper: Bookkeeper,
+  edit tx: Tx,
+  publisher_id: Id<Publishers>,
+  body: http.Body,
+  new: http.Later<NewStatement>,
+) -> Created<Statement> {
+  through = if body.bytes.is_empty() { none } else { new.read().through }
   if not access.has_publisher(edit tx, publisher_id) { fail error.not_found() }
 
   last = tx.one<Statement>("""
     select * from {keeper.statements()} where publisher_id = {publisher_id}
     order by number desc limit 1
     """)
+  if through is some(cutoff) { check_cutoff(edit tx, cutoff, last) }
+
   number = (last?.number else 0) + 1
   var draft = Draft(last?.carried_forward_cents else 0), after = 0, has_lines = false
   loop {
-    earnings = tx.all<Earning>("""
+    // A line whose totals agree may have had less at the cut-off, if a correction took released
+    // cash.
+    var earnings = tx.all<Earning>("""
       select id as line_id, fee_bps, collected_cents, stated_cents, is_held from {keeper.lines()}
-      where publisher_id = {publisher_id} and collected_cents <> stated_cents and id > {after}
+      where publisher_id = {publisher_id} and id > {after}
+        and (collected_cents <> stated_cents or ({through is not none} and still_released_cents is not null))
       order by id limit {lines_per_batch}
       """)
     after = earnings.last()?.line_id else break
+    if through is some(cutoff) { cut_off(keeper, edit tx, edit earnings, cutoff) }
     releases = draft.add(earnings)
     if not releases.is_empty() { has_lines = true }
     save_lines(keeper, edit tx, releases.map(release => StoredLine {
@@ -66,23 +85,56 @@ fn close(keeper: Bookkeeper, edit tx: Tx, publisher_id: Id<Publishers>) -> Creat
     fail error.conflict("There's nothing new to put on a statement.", code: "nothing_to_state")
   }
 
-  // This releases cash that replaced what a correction took, even on a line that isn't listed.
-  tx.execute("""
-    update {keeper.lines()} set still_released_cents = null
-    where publisher_id = {publisher_id} and still_released_cents is not null and not is_held
-    """)
+  // This releases cash that replaced what a correction took, even on a line that isn't listed. With
+  // a cut-off, `cut_off` has done that for the cash that it counts.
+  if through is none {
+    tx.execute("""
+      update {keeper.lines()} set still_released_cents = null
+      where publisher_id = {publisher_id} and still_released_cents is not null and not is_held
+      """)
+  }
 
   settlement = draft.settle()
   Created(row.required(tx.execute_one<Statement>("""
     insert into {keeper.statements()} (
-      publisher_id, number, collected_cents, fee_cents, share_cents,
+      publisher_id, number, through, collected_cents, fee_cents, share_cents,
       brought_forward_cents, payout_cents, carried_forward_cents)
     values (
-      {publisher_id}, {number}, {draft.total.collected_cents}, {draft.total.fee_cents},
+      {publisher_id}, {number}, {through}, {draft.total.collected_cents}, {draft.total.fee_cents},
       {draft.total.share_cents}, {draft.brought_forward}, {settlement.payout_cents},
       {settlement.carried_forward_cents})
     returning *
     """)))
+}
+
+fn check_cutoff(edit tx: Tx, cutoff: Moment, last: Statement?) {
+  // It's the database's clock that dates entries.
+  if cutoff > row.required(tx.one<Moment>("select clock_timestamp()")) {
+    fail error.new(422, "That cut-off is still to come.", code: "cutoff_in_future")
+  }
+
+  if last is some(statement) and cutoff < (statement.through else statement.closed_at) {
+    fail error.conflict("The last statement goes past that cut-off.", code: "cutoff_too_early")
+  }
+}
+
+// Puts the lines back to the cut-off, and leaves the cash that has reached them since unreleased.
+fn cut_off(keeper: Bookkeeper, edit tx: Tx, edit earnings: List<Earning>, cutoff: Moment) {
+  totals = earnings.map(earning => (earning.line_id, earning.collected_cents))
+  var undisputed = List<Int>(), short = List<(Int, Cents)>()
+  for i, cash in ledger.cash_at(keeper, edit tx, totals, cutoff) {
+    earning = earnings[i].as_of(cash)
+    earnings[i] = earning
+    if earning.is_held { continue }
+    undisputed.push(earning.line_id)
+    if cash.kept_cents < earning.collected_cents { short.push((earning.line_id, cash.kept_cents)) }
+  }
+
+  tx.execute("""
+    update {keeper.lines()} set still_released_cents = null
+    where id = any({undisputed}) and still_released_cents is not null
+    """)
+  ledger.limit_released(keeper, edit tx, short)
 }
 
 fn save_lines(keeper: Bookkeeper, edit tx: Tx, new: [StoredLine]) {

@@ -42,6 +42,7 @@ fn set_up_publisher(name: Str) -> Customer {
   _ = created(exchange.dispute(invoice, "D-2", line_ids: [line_ids[0], line_ids[1]]))
   _ = created(exchange.credit_campaign(invoice, "CN-1", campaign, 550))
   _ = created(exchange.credit(invoice, "CN-2", [(line_ids[2], 1), (line_ids[1], 1)]))
+  expect exchange.close_through(publisher, exchange.note_time()).status() == 201
 
   Customer {
     people: [person],

@@ -4,7 +4,7 @@ import json
 import keys { FakeKeys }
 import sql
 import server/db { Schema }
-import server/scenarios { Reply, TestClient, as_user }
+import server/scenarios { Reply, TestClient, as_user, wait }
 import server/test_db
 import ../database
 import ../main
@@ -191,6 +191,18 @@ pub fn refund(payment: Int, reference: Str, cents: Int? = none) -> Reply {
 }
 
 pub fn close(publisher: Int) -> Reply { admin().post("/publishers/{publisher}/statements", "") }
+
+pub fn close_through(publisher: Int, through: Str) -> Reply {
+  admin().post("/publishers/{publisher}/statements", json.object().put("through", through).finish())
+}
+
+// Returns a moment between the step before and the step after.
+pub fn note_time() -> Text {
+  wait(10ms)
+  moment = Clock.now()
+  wait(10ms)
+  "{moment}"
+}
 
 // Returns what the publisher has earned, and how much of it is uncollected, held, payable and paid.
 pub fn balance(publisher: Int) -> List<Int> {

@@ -1,0 +1,189 @@
+// Statements with a cut-off. A case's number is the one that it had in its ticket.
+import json
+import keys
+import time
+import server/scenarios { Reply }
+import ./exchange {
+  SmallExchange, add_invoice, admin, balance, close, close_through, collected, column, created,
+  credit, dispute, note_time, pay, refusal, resolve, reverse_payment, send_payment,
+  spring_and_summer, with_server,
+}
+
+with scenarios, Keys, keys.KeyChecks = exchange.test_keys()
+
+fn amounts(statement: Reply, names: [Str]) -> List<Int> {
+  expect statement.status() == 201
+  names.map(name => statement.int_at("{name}_cents"))
+}
+
+fn second_invoice(ads: SmallExchange) -> Int {
+  add_invoice(ads.buyer, "INV-2", [(ads.news, "spring", 60_000), (ads.blog, "summer", 40_000)])
+}
+
+test "cash that comes after a cut-off waits for a later statement (case 1)" {
+  with_server(() => {
+    ads = spring_and_summer()
+    _ = created(pay(ads, "wire 1", 30_000))
+    cutoff = note_time()
+    _ = created(pay(ads, "wire 2", 70_000))
+
+    first = close_through(ads.news, cutoff)
+    expect amounts(first, ["collected", "fee", "payout"]) == [18_000, 3600, 14_400]
+    expect first.text_at("through") == cutoff
+    expect balance(ads.news) == [48_000, 0, 0, 33_600, 14_400]
+    expect refusal(close_through(ads.news, cutoff)) == "409 nothing_to_state"
+
+    second = close(ads.news)
+    expect second.int_at("number") == 2 and second.int_at("payout_cents") == 33_600
+    expect not second.contains("through")
+
+    (ann, path) = (exchange.sign_in_to(ads.news, "ann"), "/publishers/{ads.news}/statements")
+    expect ann.get("{path}/1").body == first.body and ann.get("{path}/2").body == second.body
+    expect ann.get(path).json_at("items") == "[{first.body},{second.body}]"
+  })
+}
+
+test "a cut-off goes by when an entry was posted, and includes that moment (case 2)" {
+  with_server(() => {
+    ads = spring_and_summer()
+    body = `{"buyer_id":1,"reference":"wire 1","received_on":"2027-02-10","cents":50000}`
+    wire = created(admin().post("/payments", body))
+    cutoff = note_time()
+    expect exchange.apply_cash(wire, ads.invoice, "key").status() == 201
+    expect refusal(close_through(ads.news, cutoff)) == "409 nothing_to_state"
+
+    posted_at = admin().get("/entries?line_id=1").text_at("items.0.posted_at")
+    just_before = (time.parse(posted_at) else panic("the server writes RFC 3339")) - 1us
+    expect refusal(close_through(ads.news, "{just_before}")) == "409 nothing_to_state"
+    expect close_through(ads.news, posted_at).int_at("payout_cents") == 24_000
+  })
+}
+
+test "a credit from before the cut-off is carried forward, in spite of later cash (case 3)" {
+  with_server(() => {
+    ads = spring_and_summer()
+    other = second_invoice(ads)
+    _ = created(pay(ads, "wire 1", 100_000))
+    expect close(ads.news).int_at("payout_cents") == 48_000
+    _ = created(credit(ads.invoice, "CN-1", [(1, 10_000)]))
+    cutoff = note_time()
+    _ = created(send_payment(ads.buyer, other, "wire 2", 100_000))
+
+    expect amounts(close_through(ads.news, cutoff), ["payout", "carried_forward"]) == [0, -8000]
+    expect column("/publishers/{ads.news}/statements/2/lines", "line_id") == [1]
+    expect close(ads.news).int_at("payout_cents") == 40_000
+  })
+}
+
+test "a dispute can move cash that was left for later (case 4)" {
+  with_server(() => {
+    ads = spring_and_summer()
+    _ = created(pay(ads, "wire 1", 30_000))
+    cutoff = note_time()
+    _ = created(pay(ads, "wire 2", 30_000))
+    expect close_through(ads.blog, cutoff).int_at("payout_cents") == 10_800
+
+    _ = created(dispute(ads.invoice, "D-1", campaigns: ["summer"]))
+    expect collected(ads.invoice) == [48_000, 12_000]
+    expect balance(ads.blog) == [36_000, 25_200, 0, 0, 10_800]
+  })
+}
+
+test "what's held goes by the disputes that are open when the statement closes (case 5)" {
+  with_server(() => {
+    ads = spring_and_summer()
+    _ = created(pay(ads, "wire 1", 100_000))
+    cutoff = note_time()
+    id = created(dispute(ads.invoice, "D-1", campaigns: ["summer"]))
+    expect refusal(close_through(ads.blog, cutoff)) == "409 nothing_to_state"
+    expect resolve(id).status() == 200
+    expect close_through(ads.blog, cutoff).int_at("payout_cents") == 36_000
+  })
+}
+
+test "a cut-off is a moment from the last statement's until now (case 6)" {
+  with_server(() => {
+    ads = spring_and_summer()
+    _ = created(pay(ads, "wire 1", 30_000))
+    earlier = note_time()
+    _ = created(pay(ads, "wire 2", 30_000))
+    cutoff = note_time()
+    _ = created(pay(ads, "wire 3", 10_000))
+
+    with_zone = cutoff.replace("T09", "T11").replace("Z", "+02:00")
+    first = close_through(ads.news, with_zone)
+    expect first.int_at("payout_cents") == 28_800 and first.text_at("through") == cutoff
+    expect refusal(close_through(ads.news, earlier)) == "409 cutoff_too_early"
+    expect refusal(close_through(ads.news, "{Clock.now() + 24h}")) == "422 cutoff_in_future"
+    expect close_through(ads.news, "2027-01-05").status() == 400
+
+    second = close(ads.news)
+    expect second.int_at("number") == 2 and second.int_at("payout_cents") == 4800
+    expect refusal(close_through(ads.news, cutoff)) == "409 cutoff_too_early"
+    expect refusal(close_through(ads.news, second.text_at("closed_at"))) == "409 nothing_to_state"
+  })
+}
+
+test "a reversal counts even if later cash has made up for it (case 7)" {
+  with_server(() => {
+    ads = spring_and_summer()
+    wire = created(pay(ads, "wire 1", 100_000))
+    expect close(ads.blog).status() == 201
+    _ = created(reverse_payment(wire, "V-1"))
+    _ = created(pay(ads, "wire 2", 30_000))
+    cutoff = note_time()
+    _ = created(pay(ads, "wire 3", 70_000))
+
+    expect amounts(close_through(ads.blog, cutoff), ["collected", "payout", "carried_forward"])
+      == [-28_000, 0, -25_200]
+    expect amounts(close(ads.blog), ["payout", "carried_forward"]) == [0, 0]
+  })
+}
+
+test "the fee is that of a line's total at the cut-off (case 8)" {
+  with_server(() => {
+    (buyer, news) = (exchange.add_buyer("Acme"), exchange.add_publisher("Daily News"))
+    invoice = add_invoice(buyer, "INV-1", [(news, "spring", 10)])
+    _ = created(send_payment(buyer, invoice, "wire 1", 4))
+    cutoff = note_time()
+    _ = created(send_payment(buyer, invoice, "wire 2", 4))
+    expect amounts(close_through(news, cutoff), ["fee", "payout"]) == [0, 4]
+    expect amounts(close(news), ["fee", "payout"]) == [1, 3]
+  })
+}
+
+test "a bad value or an unknown field closes nothing, and a body with no cut-off is as none" {
+  with_server(() => {
+    ads = spring_and_summer()
+    path = "/publishers/{ads.news}/statements"
+    _ = created(pay(ads, "wire 1", 100))
+    for bad in [
+      "", "2027-01-31T23:59:59", "2027-02-30T00:00:00Z", "2027-01-31T23:59Z", "yesterday",
+    ] {
+      expect close_through(ads.news, bad).status() == 400
+    }
+
+    for bad in [
+      `{"through":1801439999}`,
+      `{"through":[]}`,
+      `{"thru":"2027-01-31T23:59:59Z"}`,
+      "[]",
+      "null",
+      "\{",
+    ] {
+      expect admin().post(path, bad).status() == 400
+    }
+
+    expect refusal(close_through(ads.news, "0000-01-01T00:00:00Z")) == "409 nothing_to_state"
+    expect refusal(close_through(ads.news, "9999-12-31T23:59:59Z")) == "422 cutoff_in_future"
+    expect refusal(close_through(exchange.add_publisher("New"), "{Clock.now() + 1s}"))
+      == "422 cutoff_in_future"
+    expect close_through(99, note_time()).status() == 404
+
+    for i, body in ["", `{}`, `{"through":null}`] {
+      statement = admin().post(path, body)
+      expect statement.int_at("payout_cents") == 48 and not statement.contains("through")
+      _ = created(pay(ads, "more {i}", 100))
+    }
+  })
+}
