@@ -3,7 +3,7 @@
 ## Open questions about the spec
 SPEC.md is a short brief. These have the answer that the program gives today.
 
-- **Does a statement pay for cash that was on a line at its cut-off, and has left since?** No, though the entry that took it is after the cut-off. Paying for cash that has been reversed, withdrawn, credited or moved would break rules 1 and 12. So a statement only raises what a line has on statements as far as the cash that had reached it by the cut-off and is still there, and it can then show less than that month's entries. Cash that came after the cut-off doesn't make up for it, even if it's the same payment's. What earlier statements have of a line only comes off once the entry that took it counts.
+- **Does a statement pay for cash that was on a line at its cut-off, and has left since?** No, though the entry that took it is after the cut-off. Paying for cash that has been reversed, withdrawn, credited or moved would break rules 1 and 12. So it leaves that cash out, and can then show less than that month's entries. Cash that came after the cut-off doesn't make up for it, even if it's the same payment's. If the cash had been released before it left, taking it back waits for a later statement, but meanwhile the line is paid no more than it still has of its cash from the cut-off.
 
 ## Rules that must always hold
 1. A publisher is paid only from money collected for its own lines, and never twice for the same cent.

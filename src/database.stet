@@ -493,5 +493,6 @@ pub Migrations is db.Schema {
             and coalesce(through, closed_at) > new.through))
         """,
     ),
+    db.step("add_entry_released", "alter table entry add released_cents bigint"),
   ]
 }

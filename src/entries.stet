@@ -12,6 +12,7 @@ pub data Entry is Row {
   payment_id: Int,
   split: Split,
   line_total_cents: Cents,  // What the line has collected, with this entry.
+  released_cents: Cents,    // How much of any cash that it takes from the line had been released.
 }
 
 // All that some entries give to publishers and to the fee.
@@ -122,7 +123,8 @@ pub fn parts_are_entered_as_whole(
 
 fn entry_for(line: Line, payment_id: Int, new_total: Cents) -> Entry {
   split = money.split(line.collected_cents, new_total, line.fee_bps)
-  Entry { line_id: line.id, payment_id, split, line_total_cents: new_total }
+  released_cents = max(min(line.released_cents, line.collected_cents) - new_total, 0)
+  Entry { line_id: line.id, payment_id, split, line_total_cents: new_total, released_cents }
 }
 
 // What the line had collected before this entry.
@@ -179,17 +181,23 @@ fn layers_of(history: [Entry]) -> List<Layer> {
   layers
 }
 
-// A line's cash at a cut-off: all that it had then, and how much of that has stayed on it since.
-pub data AtCutoff { total_cents: Cents, kept_cents: Cents }
+// The cash that a line had at a cut-off.
+pub data AtCutoff {
+  total_cents: Cents,
+  kept_cents: Cents,    // What has stayed on the line since.
+  recalled_cents: Int,  // What has left it since, but had been released.
+}
 
 // Looks back from a line's total. `later` is its entries after the cut-off, oldest first.
 pub fn at_cutoff(collected_cents: Cents, later: [Entry]) -> AtCutoff {
   claim result.total_cents == collected_cents - later.sum(entry => entry.split.collected_cents)
   claim result.kept_cents == collected_cents - cash_in(left_by(later))
+  claim result.recalled_cents == later.sum(entry => entry.released_cents)
 
   AtCutoff {
     total_cents: collected_cents - later.sum(entry => entry.split.collected_cents),
     kept_cents: collected_cents - layers_of(later).sum(layer => layer.cents),
+    recalled_cents: later.sum(entry => entry.released_cents),
   }
 }
 
@@ -329,7 +337,8 @@ pub fn withdraw(edit line: Line, payment_id: Int, history: [Entry]) -> Entry {
     still_released += (line.released_cents - below).clamp(0, layer.cents)
   }
 
-  entry = entry_for(line, payment_id, kept)
+  released_cents = min(line.released_cents, line.collected_cents) - still_released
+  entry = Entry { ..entry_for(line, payment_id, kept), released_cents }
   proof others_keep_their_order(history, entry)
   line = Line { ..line, collected_cents: kept, released_cents: still_released }
   entry

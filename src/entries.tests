@@ -155,15 +155,36 @@ test "cash that comes after a cut-off doesn't make up for cash that has left sin
   var lines: List<Line> = [Line { id: 1, fee_bps: 1500, billed_cents: 100 }]
   var history = apply(edit lines, Cash { payment_id: 7, cents: 50 })
   history.append(apply(edit lines, Cash { payment_id: 8, cents: 30 }))
-  expect at_cutoff(80, []) == AtCutoff { total_cents: 80, kept_cents: 80 }
-  expect at_cutoff(80, history[1..]) == AtCutoff { total_cents: 50, kept_cents: 50 }
+  expect at_cutoff(80, []) == AtCutoff { total_cents: 80, kept_cents: 80, recalled_cents: 0 }
+  expect at_cutoff(80, history[1..])
+    == AtCutoff { total_cents: 50, kept_cents: 50, recalled_cents: 0 }
 
   history.push(withdraw(edit lines[0], 7, history))
   history.append(apply(edit lines, Cash { payment_id: 7, cents: 50 }))
-  expect at_cutoff(80, history[1..]) == AtCutoff { total_cents: 50, kept_cents: 0 }
-  expect at_cutoff(80, history[2..]) == AtCutoff { total_cents: 80, kept_cents: 30 }
+  expect at_cutoff(80, history[1..])
+    == AtCutoff { total_cents: 50, kept_cents: 0, recalled_cents: 0 }
+  expect at_cutoff(80, history[2..])
+    == AtCutoff { total_cents: 80, kept_cents: 30, recalled_cents: 0 }
 
   // A credit takes the newest cash first.
   history.append(credit(edit lines[0], 80, history))
-  expect at_cutoff(20, history[2..]) == AtCutoff { total_cents: 80, kept_cents: 20 }
+  expect at_cutoff(20, history[2..])
+    == AtCutoff { total_cents: 80, kept_cents: 20, recalled_cents: 0 }
+}
+
+test "of the cash that has left since a cut-off, only what was released is recalled" {
+  var lines: List<Line> = [Line { id: 1, fee_bps: 1500, billed_cents: 100 }]
+  var history = List<Entry>()
+  for payment_id in [7, 8, 9] {
+    history.append(apply(edit lines, Cash { payment_id, cents: 30 }))
+  }
+
+  lines[0].released_cents = 40
+
+  history.push(withdraw(edit lines[0], 8, history))
+  expect at_cutoff(60, history[3..])
+    == AtCutoff { total_cents: 90, kept_cents: 60, recalled_cents: 10 }
+  history.append(credit(edit lines[0], 75, history))
+  expect at_cutoff(25, history[3..])
+    == AtCutoff { total_cents: 90, kept_cents: 25, recalled_cents: 15 }
 }

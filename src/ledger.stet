@@ -202,7 +202,7 @@ pub fn cash_at(
     // No entry counts before an earlier one of its line does, even if a clock was set back.
     line_ids = batch.map(((id, _)) => id)
     later = tx.all<Entry>("""
-      select line_id, payment_id, collected_cents, fee_cents, share_cents, line_total_cents
+      select {entry_columns}
       from (
         select *, bool_or(posted_at > {cutoff}) over (partition by line_id order by id) as is_later
         from {keeper.entries()} where line_id = any({line_ids})) dated
@@ -225,9 +225,15 @@ fn lines_per_batch(keeper: Bookkeeper, edit tx: Tx, line_ids: [Int]) -> Int {
   (100_000 / longest).clamp(1, 250)
 }
 
+// An entry from before cut-offs doesn't say what was released, so all that it took may have been.
+const entry_columns: Sql = """
+  line_id, payment_id, collected_cents, fee_cents, share_cents, line_total_cents,
+  coalesce(released_cents, greatest(-collected_cents, 0)) as released_cents
+  """
+
 fn histories_of(keeper: Bookkeeper, edit tx: Tx, line_ids: [Int]) -> Map<Int, List<Entry>> {
   history = tx.all<Entry>("""
-    select line_id, payment_id, collected_cents, fee_cents, share_cents, line_total_cents
+    select {entry_columns}
     from {keeper.entries()} where line_id = any({line_ids}) order by id
     """)
   history.group_by(entry => entry.line_id)

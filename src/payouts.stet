@@ -13,19 +13,23 @@ pub data Earning is Row {
   is_held: Bool,
 }
 
-// Returns the line as a statement with a cut-off counts it. That's as it was then, except that
-// statements gain no cash that has since left it, which may have bounced or be another line's by
-// now.
+// Returns the line as a statement with a cut-off counts it. That's as it was then, except that cash
+// which has since left it may have bounced or be another line's by now, and mustn't be paid for.
 pub fn Earning.as_of(self, cash: AtCutoff) -> Earning {
   claim result == Earning { ..self, collected_cents: result.collected_cents }
   claim result.collected_cents <= cash.total_cents
+
+  // Cash that has left only counts if it had been released, and then adds nothing to statements.
+  claim result.collected_cents <= cash.kept_cents + cash.recalled_cents
   claim if result.collected_cents > @stated_cents { result.collected_cents <= cash.kept_cents }
 
-  // It counts less than the line had only as far as it has to.
+  // It counts no less than it has to.
   claim result.collected_cents == cash.total_cents
+    or result.collected_cents == cash.kept_cents + cash.recalled_cents
     or result.collected_cents == max(@stated_cents, cash.kept_cents)
 
-  Earning { ..self, collected_cents: min(cash.total_cents, max(@stated_cents, cash.kept_cents)) }
+  counted = min(cash.total_cents, cash.kept_cents + cash.recalled_cents)
+  Earning { ..self, collected_cents: min(counted, max(@stated_cents, cash.kept_cents)) }
 }
 
 pub data Release is Row { line_id: Int, split: Split }

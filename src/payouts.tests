@@ -25,13 +25,23 @@ test "what a publisher owes back comes off its later statements" {
   expect (second.payout_cents, second.carried_forward_cents) == (80, 0)
 }
 
-fn counted(stated_cents: Cents, total_cents: Cents, kept_cents: Cents) -> Cents {
-  earning(900, stated_cents).as_of(AtCutoff { total_cents, kept_cents }).collected_cents
+fn counted(
+  stated_cents: Cents,
+  total_cents: Cents,
+  kept_cents: Cents,
+  recalled_cents: Cents = 0,
+) -> Cents {
+  earning(900, stated_cents)
+    .as_of(AtCutoff { total_cents, kept_cents, recalled_cents }).collected_cents
 }
 
 test "a cut-off counts what a line had then, but adds no cash that has left since" {
   expect counted(stated_cents: 100, total_cents: 500, kept_cents: 500) == 500
   expect counted(stated_cents: 100, total_cents: 500, kept_cents: 300) == 300
-  expect counted(stated_cents: 100, total_cents: 500, kept_cents: 0) == 100
-  expect counted(stated_cents: 700, total_cents: 500, kept_cents: 0) == 500
+  expect counted(stated_cents: 100, total_cents: 500, kept_cents: 50, recalled_cents: 100) == 100
+  expect counted(stated_cents: 700, total_cents: 500, kept_cents: 0, recalled_cents: 500) == 500
+}
+
+test "unreleased cash that has left since a cut-off doesn't cover a debt" {
+  expect counted(stated_cents: 700, total_cents: 500, kept_cents: 100, recalled_cents: 50) == 150
 }

@@ -187,3 +187,101 @@ test "a bad value or an unknown field closes nothing, and a body with no cut-off
     }
   })
 }
+
+// ## Cash that leaves a line between a cut-off and its statement
+
+type Loss = reversal | withdrawal | credit
+
+// Takes all of the first payment's cash from a fully paid invoice.
+fn Loss.happen(self, ads: SmallExchange) {
+  _ = created(match self {
+    :reversal => reverse_payment(1, "V-1")
+    :withdrawal => exchange.withdraw(1, ads.invoice, "W-1")
+    :credit => credit(ads.invoice, "CN-1", [(1, 60_000), (2, 40_000)])
+  })
+}
+
+test "cash that has left since the cut-off isn't paid, and later cash doesn't stand in for it" {
+  loss = each(Loss.all)
+  with_server(() => {
+    ads = spring_and_summer()
+    _ = created(pay(ads, "wire 1", 100_000))
+    cutoff = note_time()
+    loss.happen(ads)
+    expect refusal(close_through(ads.news, cutoff)) == "409 nothing_to_state"
+    _ = created(pay(ads, "wire 2", 100_000))
+    expect refusal(close_through(ads.news, cutoff)) == "409 nothing_to_state"
+  })
+}
+
+test "taking back cash that an earlier statement paid waits, as any later entry does" {
+  loss = each(Loss.all)
+  with_server(() => {
+    ads = spring_and_summer()
+    _ = created(pay(ads, "wire 1", 100_000))
+    expect close(ads.news).status() == 201
+    _ = created(send_payment(ads.buyer, second_invoice(ads), "wire 2", 10_000))
+    cutoff = note_time()
+    loss.happen(ads)
+    expect amounts(close_through(ads.news, cutoff), ["collected", "payout"]) == [6000, 4800]
+    expect amounts(close(ads.news), ["collected", "carried_forward"]) == [-60_000, -48_000]
+  })
+}
+
+test "a cent that has moved since the cut-off isn't paid to both publishers" {
+  with_server(() => {
+    ads = spring_and_summer()
+    _ = created(pay(ads, "wire 1", 80_000))
+    cutoff = note_time()
+    expect resolve(created(dispute(ads.invoice, "D-1", campaigns: ["summer"]))).status() == 200
+    expect close_through(ads.news, cutoff).int_at("collected_cents") == 48_000
+    expect close_through(ads.blog, cutoff).int_at("collected_cents") == 20_000
+    expect close(ads.news).int_at("collected_cents") == 12_000
+    expect refusal(close(ads.blog)) == "409 nothing_to_state"
+  })
+}
+
+test "a cut-off doesn't take a line's statements past the cash that it still has" {
+  with_server(() => {
+    ads = spring_and_summer()
+    wire = created(pay(ads, "wire 1", 30_000))
+    expect close(ads.news).int_at("collected_cents") == 18_000
+    _ = created(pay(ads, "wire 2", 40_000))
+    cutoff = note_time()
+    _ = created(reverse_payment(wire, "V-1"))
+    expect close_through(ads.news, cutoff).int_at("collected_cents") == 6000
+    expect balance(ads.news) == [48_000, 28_800, 0, 0, 19_200]
+  })
+}
+
+test "a payment that has bounced since the cut-off doesn't pay off a debt" {
+  with_server(() => {
+    ads = spring_and_summer()
+    first = created(pay(ads, "wire 1", 100_000))
+    expect close(ads.news).int_at("payout_cents") == 48_000
+    _ = created(reverse_payment(first, "V-1"))
+    second = created(pay(ads, "wire 2", 100_000))
+    _ = created(send_payment(ads.buyer, second_invoice(ads), "wire 3", 100_000))
+    cutoff = note_time()
+    _ = created(reverse_payment(second, "V-1"))
+    expect amounts(close_through(ads.news, cutoff), ["payout", "carried_forward"]) == [0, 0]
+  })
+}
+
+test "of the cash that replaced a correction's, a cut-off releases just what came before it" {
+  with_server(() => {
+    ads = spring_and_summer()
+    wire = created(pay(ads, "wire 1", 50_000))
+    expect close(ads.blog).status() == 201
+    _ = created(pay(ads, "wire 2", 20_000))
+    _ = created(send_payment(ads.buyer, second_invoice(ads), "wire 3", 10_000))
+    cutoff = note_time()
+    _ = created(reverse_payment(wire, "V-1"))
+    _ = created(pay(ads, "wire 4", 30_000))
+    expect close_through(ads.blog, cutoff).int_at("collected_cents") == 4000
+
+    expect collected(ads.invoice) == [30_000, 20_000]
+    _ = created(dispute(ads.invoice, "D-1", campaigns: ["summer"]))
+    expect collected(ads.invoice) == [42_000, 8000]
+  })
+}
