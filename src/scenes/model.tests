@@ -14,7 +14,9 @@ with scenarios, Keys, keys.KeyChecks = exchange.test_keys()
 type OneOfTwo = Int where 0 <= it <= 1
 type Campaign = spring | summer
 
-data Cent { payment: Int, is_released: Bool = false }
+// The model's time is the number of actions that have finished. A cut-off at 3 follows the third.
+data Cent { payment: Int, came_at: Int, is_released: Bool = false }
+data FormerCent { cent: Cent, left_at: Int }
 
 data ModelLine {
   invoice: Int,
@@ -25,20 +27,33 @@ data ModelLine {
   cents: List<Cent> = [],         // Oldest first.
   shares: Map<Int, Int> = Map(),  // What each payment has added to its share, or taken from it.
   stated: Int = 0,
+  former_cents: List<FormerCent> = [],
 }
 
 fn ModelLine.share_of(self, cents: Int) -> Int { cents - cents * @fee_bps / 10_000 }
 
-fn ModelLine.add(edit self, payment: Int) {
+fn ModelLine.add(edit self, payment: Int, now: Int) {
   @shares.get_or_insert(payment, 0) += @share_of(@cents.size + 1) - @share_of(@cents.size)
-  @cents.push(Cent { payment })
+  @cents.push(Cent { payment, came_at: now })
 }
 
 // Returns whose cent it was.
-fn ModelLine.remove(edit self, at: Int) -> Int {
-  payment = @cents.remove(at).payment
+fn ModelLine.remove(edit self, at: Int, now: Int) -> Int {
+  cent = @cents.remove(at)
+  payment = cent.payment
+  @former_cents.push(FormerCent { cent, left_at: now })
   @shares.get_or_insert(payment, 0) -= @share_of(@cents.size + 1) - @share_of(@cents.size)
   payment
+}
+
+// How many of the line's cents a statement through `cutoff` counts.
+fn ModelLine.counted(self, cutoff: Int) -> Int {
+  still_here = @cents.count(cent => cent.came_at < cutoff)
+  recalled = @former_cents.count(each => {
+    each.cent.is_released and each.cent.came_at < cutoff and each.left_at >= cutoff
+  })
+
+  if still_here + recalled <= @stated { still_here + recalled } else { max(still_here, @stated) }
 }
 
 data ModelPayment {
@@ -67,7 +82,11 @@ data Model {
   disputes: List<ModelDispute> = [],
   corrections: List<ModelCorrection> = [],
   statements: List<ModelStatement> = [],
+  moments: List<Text> = [],  // The server's time after each action.
+  earliest_cutoffs: [Int; 2] = [0, 0],
 }
+
+fn Model.now(self) -> Int { @moments.size }
 
 fn Model.paid(self, publisher: Int) -> Int {
   @statements.filter(each => each.publisher == publisher).sum(each => each.payout)
@@ -101,7 +120,8 @@ fn Model.offer(edit self, payment: Int, invoice: Int, cents: Int) -> List<Move> 
     }
 
     line = best else break
-    @lines[line].add(payment)
+    now = @now()
+    @lines[line].add(payment, now)
     @payments[payment].unapplied -= 1
     moves.push(Move { line, payment, cents: 1 })
   }
@@ -120,7 +140,8 @@ fn Model.offer_waiting_cash(edit self, invoice: Int) -> List<Move> {
 
 // Makes one of a line's cents unapplied.
 fn Model.free(edit self, line: Int, at: Int) -> Move {
-  payment = @lines[line].remove(at)
+  now = @now()
+  payment = @lines[line].remove(at, now)
   @payments[payment].unapplied += 1
   Move { line, payment, cents: -1 }
 }
@@ -216,17 +237,18 @@ fn Model.spread(self, lines: [Int], cents: Int) -> List<(Int, Int)> {
 }
 
 // Returns the payout, or none if there's nothing to state.
-fn Model.close(edit self, publisher: Int) -> Int? {
+fn Model.close(edit self, publisher: Int, cutoff: Int) -> Int? {
   var lines = List<List<Int>>(), released = 0
   for i in 0..@lines.size {
     is_held = @is_held(i)
     edit line = @lines[i]
     if line.publisher != publisher { continue }
-    if line.cents.size < line.stated or (line.cents.size > line.stated and not is_held) {
-      cash = line.cents.size - line.stated
-      share = line.share_of(line.cents.size) - line.share_of(line.stated)
+    counted = line.counted(cutoff)
+    if counted < line.stated or (counted > line.stated and not is_held) {
+      cash = counted - line.stated
+      share = line.share_of(counted) - line.share_of(line.stated)
       lines.push([i + 1, cash, cash - share, share])
-      line.stated = line.cents.size
+      line.stated = counted
     }
 
     released += line.share_of(line.stated)
@@ -234,9 +256,12 @@ fn Model.close(edit self, publisher: Int) -> Int? {
 
   if lines.is_empty() { return none }
   for at in positions(@lines, line => line.publisher == publisher).filter(at => not @is_held(at)) {
-    for edit cent in @lines[at].cents { cent.is_released = true }
+    for edit cent in @lines[at].cents {
+      if cent.came_at < cutoff { cent.is_released = true }
+    }
   }
 
+  @earliest_cutoffs[publisher] = cutoff
   owed = released - @paid(publisher)
   payout = max(owed, 0)
   @statements.push(ModelStatement { publisher, lines, payout, carried_forward: owed - payout })
@@ -264,6 +289,7 @@ type Action =
   | credit(invoice: Pick, parts: Parts)
   | credit_campaign(invoice: Pick, campaign: Campaign, cents: Amount)
   | close(publisher: OneOfTwo)
+  | close_through(publisher: OneOfTwo, actions_ago: Pick)
   | withdraw(payment: Pick, invoice: Pick)
   | reverse_payment(payment: Pick)
   | refund(payment: Pick, cents: Amount?)
@@ -319,9 +345,16 @@ fn Model.act(edit self, action: Action, reference: Str) {
       @try_campaign_credit(invoice % @buyers.size, campaign, cents, reference)
     }
     :close(publisher) => {
-      reply = exchange.close(publisher + 1)
-      payout = @close(publisher) else return expect_refusal(reply, "409 nothing_to_state")
-      expect reply.int_at("payout_cents") == payout
+      @expect_statement(exchange.close(publisher + 1), publisher, @now() + 1)
+    }
+    :close_through(publisher, actions_ago) => {
+      cutoff = max(@now() - actions_ago, 1)
+      reply = exchange.close_through(publisher + 1, @moments[cutoff - 1])
+      if cutoff < @earliest_cutoffs[publisher] {
+        return expect_refusal(reply, "409 cutoff_too_early")
+      }
+
+      @expect_statement(reply, publisher, cutoff)
     }
     :withdraw(pick, invoice) => if not @payments.is_empty() {
       @try_withdrawal(pick % @payments.size, invoice % @buyers.size, reference)
@@ -336,6 +369,11 @@ fn Model.act(edit self, action: Action, reference: Str) {
 }
 
 fn expect_refusal(reply: Reply, refusal: Str) { expect exchange.refusal(reply) == refusal }
+
+fn Model.expect_statement(edit self, reply: Reply, publisher: Int, cutoff: Int) {
+  payout = @close(publisher, cutoff) else return expect_refusal(reply, "409 nothing_to_state")
+  expect reply.int_at("payout_cents") == payout
+}
 
 fn Model.try_payment(edit self, payment: ModelPayment, reference: Str) {
   ModelPayment { buyer, invoice, cents, .. } = payment
@@ -617,9 +655,14 @@ fn compare(actions: [Action]) {
     var model = Model {}
     for name in ["Acme", "Bolt"] { _ = add_buyer(name) }
     for i, rate in model.fee_bps { _ = add_publisher("Publisher {i}", rate) }
-    for i, action in opening { model.act(action, "opening {i}") }
+    for i, action in opening {
+      model.act(action, "opening {i}")
+      model.moments.push(exchange.note_time())
+    }
+
     for i, action in actions {
       model.act(action, "step {i}")
+      model.moments.push(exchange.note_time())
       model.compare_cash()
       if i % 6 == 5 { model.compare_reports() }
     }
@@ -687,6 +730,21 @@ test "the server agrees with the model over a long run with corrections" (seed: 
   set_time_limit(5m)
   var rng = random.new(seed), actions = List<Action>()
   for _ in 0..48 { actions.push(draw_near_corrections(edit rng)) }
+  compare(actions)
+}
+
+test "the server agrees with the model over a long run with cut-offs" (seed: u64) {
+  set_time_limit(5m)
+  var rng = random.new(seed), actions = List<Action>()
+  for _ in 0..48 {
+    action = draw_near_corrections(edit rng)
+    if rng.chance(0.15) or (action is :close(_) and rng.chance(0.7)) {
+      actions.push(:close_through(rng.below(2), rng.below(7)))
+    } else {
+      actions.push(action)
+    }
+  }
+
   compare(actions)
 }
 
@@ -778,6 +836,33 @@ test "the server agrees with the model as payments leave from among released cas
     :dispute(0, [], [0]),
     :credit(0, [(1, 25)]),
     :reverse_payment(1),
+    :close(0),
+    :close(1),
+  ])
+}
+
+test "the server agrees with the model as cash comes and goes on both sides of cut-offs" {
+  compare([
+    :pay(0, 20),
+    :pay(0, 25),
+    :close(0),
+    :close(1),
+    :reverse_payment(0),
+    :pay(0, 30),
+    :pay(1, 40),
+    :reverse_payment(1),
+    :pay(0, 35),
+    :close_through(0, 2),
+    :dispute(0, [], [1]),
+    :withdraw(2, 0),
+    :close_through(1, 5),
+    :close_through(0, 7),
+    :resolve(0),
+    :apply(0, 0, none),
+    :credit(0, [(0, 60)]),
+    :close_through(0, 1),
+    :dispute(0, [], [0]),
+    :close_through(1, 3),
     :close(0),
     :close(1),
   ])
