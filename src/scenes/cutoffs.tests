@@ -1,6 +1,8 @@
 // Statements with a cut-off. A case's number is the one that it had in its ticket.
 import json
 import keys
+import sql
+import tasks
 import time
 import server/scenarios { Reply }
 import ./exchange {
@@ -283,5 +285,78 @@ test "of the cash that replaced a correction's, a cut-off releases just what cam
     expect collected(ads.invoice) == [30_000, 20_000]
     _ = created(dispute(ads.invoice, "D-1", campaigns: ["summer"]))
     expect collected(ads.invoice) == [42_000, 8000]
+  })
+}
+
+// ## Races and older books
+
+test "cut-offs that arrive together, beside a payment and a reversal, pay each cent once" {
+  with_server(() => {
+    ads = spring_and_summer()
+    _ = created(pay(ads, "wire 1", 10_000))
+    earlier = note_time()
+    wire = created(pay(ads, "wire 2", 20_000))
+    later = note_time()
+    first = each(0..5)
+    statuses = tasks.map_index(5, i => match (first + i) % 5 {
+      0 => close_through(ads.news, earlier).status()
+      1 => pay(ads, "wire 3", 40_000).status()
+      2 => reverse_payment(wire, "V-1").status()
+      else => close_through(ads.news, later).status()
+    })
+
+    path = "/publishers/{ads.news}/statements"
+    expect statuses.all(status => status is 201 | 409)
+    expect column(path, "collected_cents").sum() is 6000 | 18_000
+    expect close(ads.news).status() == 201
+    expect column(path, "collected_cents").sum() == 30_000
+  })
+}
+
+// Line 1 had 30 when its statement closed on 1 February, and a credit on the 20th left it 10. Line
+// 2 took 3 on the 2nd, 5 on the 10th, and then 4 that a slow clock dated the 4th.
+const older_books: Sql = """
+  with publisher as (insert into publisher (name, fee_bps) values ('Daily News', 0)),
+    buyer as (insert into buyer (name) values ('Acme')),
+    invoice as (insert into invoice (buyer_id, number, due_on) values (1, 'INV-1', '2027-03-31')),
+    lines as (
+      insert into line (
+        invoice_id, publisher_id, campaign, site, impressions, fee_bps, billed_cents,
+        collected_cents, stated_cents)
+      values (1, 1, 'spring', 'a.example', 1, 0, 30, 30, 30), (1, 1, 'fall', 'a.example', 1, 0, 12, 0, 0)),
+    payment as (
+      insert into payment (buyer_id, invoice_id, reference, received_on, cents, unapplied_cents)
+      values (1, 1, 'wire 1', '2027-01-01', 42, 12)),
+    entries as (
+      insert into entry (
+        line_id, payment_id, collected_cents, fee_cents, share_cents, line_total_cents, posted_at)
+      values (1, 1, 30, 0, 30, 30, '2027-01-01Z')),
+    closed as (insert into statement values (1, 1, '2027-02-01Z', 30, 0, 30, 0, 30, 0))
+  insert into statement_line values (1, 1, 1, 30, 0, 30)
+  """
+
+const older_changes: Sql = """
+  with credit as (insert into credit (invoice_id, reference, reason, cents) values (1, 'CN-1', 'Bots', 20)),
+    credited as (insert into credit_line values (1, 1, 20)),
+    entries as (
+      insert into entry (
+        line_id, payment_id, collected_cents, fee_cents, share_cents, line_total_cents, posted_at,
+        credit_id)
+      values (2, 1, 3, 0, 3, 3, '2027-02-02Z', null), (2, 1, 5, 0, 5, 8, '2027-02-10Z', null),
+        (2, 1, 4, 0, 4, 12, '2027-02-04Z', null), (1, 1, -20, 0, -20, 10, '2027-02-20Z', 1)),
+    freed as (update payment set unapplied_cents = 20),
+    first as (update line set credited_cents = 20, collected_cents = 10 where id = 1)
+  update line set collected_cents = 12 where id = 2
+  """
+
+test "a cut-off can fall among entries from before there were any, even ones that are out of order" {
+  steps_before_cutoffs = 56
+  exchange.with_old_database(steps_before_cutoffs, [older_books, older_changes], () => {
+    expect not admin().get("/publishers/1/statements/1").contains("through")
+    expect refusal(close_through(1, "2027-01-31T23:59:59Z")) == "409 cutoff_too_early"
+    expect close_through(1, "2027-02-05T00:00:00Z").int_at("collected_cents") == 3
+    expect close_through(1, "2027-02-15T00:00:00Z").int_at("collected_cents") == 9
+    expect close_through(1, "2027-02-25T00:00:00Z").int_at("collected_cents") == -20
+    expect refusal(close(1)) == "409 nothing_to_state"
   })
 }

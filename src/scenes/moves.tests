@@ -211,12 +211,18 @@ fn holds(invoice: Int) -> List<Bool> {
   List.filled_by(page.int_at("items.size"), i => page.json_at("items.{i}.is_held") == "true")
 }
 
-// Each line has a publisher of its own with no fee, so a balance shows that line's released cash.
-data Ads { buyer: Int, invoice: Int, publishers: List<Int>, open_disputes: List<Int> = [] }
+// Each line has a publisher of its own. With no fee, a balance shows that line's released cash.
+data Ads {
+  buyer: Int,
+  invoice: Int,
+  publishers: List<Int>,
+  open_disputes: List<Int> = [],
+  moments: List<Text> = [],  // The time before each step.
+}
 
-fn Ads.new(name: Str, billed: [Int]) -> Ads {
+fn Ads.new(name: Str, billed: [Int], fee_bps: Int = 0) -> Ads {
   buyer = add_buyer(name)
-  publishers = List.filled_by(billed.size, i => add_publisher("{name} {i}", fee_bps: 0))
+  publishers = List.filled_by(billed.size, i => add_publisher("{name} {i}", fee_bps))
   lines = List.filled_by(billed.size, i => (publishers[i], "spring", billed[i]))
   Ads { buyer, invoice: add_invoice(buyer, name, lines), publishers }
 }
@@ -228,12 +234,14 @@ type Step =
   | resolve(Int)
   | credit(Int, Int)
   | close(Int)
+  | close_through(Int, steps_ago: Int)
   | correct(Correction, Int)
 
 type Correction = withdrawal | reversal | refund
 
 fn Ads.take_step(edit self, step: Step, reference: Str) {
   line_ids = lines_of(@invoice, "id")
+  @moments.push(exchange.note_time())
   match step {
     :pay(cents) => _ = created(send_payment(@buyer, @invoice, reference, cents))
     :dispute(lines) => {
@@ -251,6 +259,12 @@ fn Ads.take_step(edit self, step: Step, reference: Str) {
     :close(at) => {
       reply = close(@publishers[at])
       expect reply.status() == 201 or refusal(reply) == "409 nothing_to_state"
+    }
+    :close_through(at, steps_ago) => {
+      reply =
+        exchange.close_through(@publishers[at], @moments[max(@moments.size - 1 - steps_ago, 0)])
+      expect reply.status() == 201
+        or refusal(reply) is "409 nothing_to_state" | "409 cutoff_too_early"
     }
     :correct(kind, pick) => {
       payments = column("/payments?buyer_id={@buyer}", "id")
@@ -284,6 +298,11 @@ fn draw_step(edit rng: random.Rng, lines: Int) -> Step {
 fn draw_step_or_correction(edit rng: random.Rng, lines: Int) -> Step {
   if rng.chance(0.3) { return :correct(Correction.all[rng.below(3)], rng.below(12)) }
   if rng.chance(0.2) { :close(rng.below(lines)) } else { draw_step(edit rng, lines) }
+}
+
+fn draw_step_or_cutoff(edit rng: random.Rng, lines: Int) -> Step {
+  if rng.chance(0.35) { return :close_through(rng.below(lines), rng.below(6)) }
+  draw_step_or_correction(edit rng, lines)
 }
 
 fn draw_bill(edit rng: random.Rng) -> List<Int> { List.filled_by(4, _ => rng.between(0, 1000)) }
@@ -350,16 +369,54 @@ test "whatever is corrected, every cent is accounted for, and none that left is 
   })
 }
 
+// Returns the sum of one field over the statements of a line's publisher.
+fn Ads.stated(self, at: Int, name: Str) -> Int {
+  column("/publishers/{@publishers[at]}/statements", "{name}_cents").sum()
+}
+
+test "a cut-off loses no cent, moves none, and pays for none that has gone" (seed: u64) {
+  set_time_limit(5m)
+  with_server(() => {
+    var rng = random.new(seed)
+    var ads = Ads("Acme", draw_bill(edit rng), fee_bps: 3333)
+    cash = ["/entries?limit=500", "/payments", "/invoices/{ads.invoice}/lines"]
+    for i in 0..24 {
+      step = draw_step_or_cutoff(edit rng, 4)
+      (:close(at) | :close_through(at, _)) = step else {
+        ads.take_step(step, "step {i}")
+        continue
+      }
+
+      (before, stated_before) =
+        (cash.map(path => admin().get(path).body), ads.stated(at, "collected"))
+      ads.take_step(step, "step {i}")
+      expect cash.map(path => admin().get(path).body) == before
+      expect ads.stated(at, "collected") <= max(stated_before, collected(ads.invoice)[at])
+    }
+
+    for at, is_held in holds(ads.invoice) {
+      ads.take_step(:close(at), "last")
+      if is_held { continue }
+      for name in ["collected", "fee", "share"] {
+        expect ads.stated(at, name)
+          == column("/entries?line_id={at + 1}&limit=500", "{name}_cents").sum()
+      }
+    }
+  })
+}
+
+type History = plain | with_corrections | with_cutoffs
+
 test "undisputed lines end alike whether a payment or a dispute is recorded first" (seed: u64) {
   set_time_limit(5m)
-  has_corrections = each(false, true)
+  history = each(History.all)
   with_server(() => {
     var rng = random.new(seed)
     billed = draw_bill(edit rng)
-    earlier = if has_corrections {
-      List.filled_by(14, _ => draw_step_or_correction(edit rng, 4))
-    } else {
-      List.filled_by(rng.below(9), _ => draw_step(edit rng, 4))
+    earlier = match history {
+      :plain => List.filled_by(rng.below(9), _ => draw_step(edit rng, 4))
+      :with_corrections => List.filled_by(14, _ => draw_step_or_correction(edit rng, 4))
+      :with_cutoffs => List.filled_by(18, _ => draw_step_or_cutoff(edit rng, 4))
     }
 
     payment = Step.pay(rng.between(1, 2000))

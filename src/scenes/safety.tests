@@ -47,6 +47,20 @@ test "whatever fails, a refund and a reversal that are sent again each count onc
   })
 }
 
+test "whatever fails, a statement that's sent again keeps to its cut-off, and counts once" {
+  set_time_limit(5m)
+  with_server(() => {
+    ads = small_exchange()
+    _ = created(pay(ads, "wire 1", 500))
+    cutoff = exchange.note_time()
+    _ = created(pay(ads, "wire 2", 500))
+    simulate(() => _ = exchange.close_through(ads.news, cutoff))
+
+    expect exchange.close_through(ads.news, cutoff).status() is 201 | 409
+    expect column("/publishers/{ads.news}/statements", "payout_cents") == [280]
+  })
+}
+
 // Returns the database's reason for refusing a write that no handler sends.
 fn refusal_of(write: Sql) -> Text {
   with db.Pool = db.new_pool(), Db = test_db.of_scene() {
@@ -179,6 +193,34 @@ test "the database refuses a statement or a credit that leaves something out" {
 
     expect refusal_of("insert into credit values (9, 1, 'CN-2', 'Bots', 5)")
       .contains("credit_equals_its_lines")
+  })
+}
+
+// Writes the blog's next statement, which has `cents` of line 2, and whose fee is a tenth.
+fn blog_statement(number: Int, cents: Int, through: Moment) -> Sql {
+  (fee, share) = (cents / 10, cents - cents / 10)
+  """
+    with closed as (
+        insert into statement values (
+          2, {number}, clock_timestamp(), {cents}, {fee}, {share}, 0, {share}, 0, now(), {through})),
+      added as (insert into statement_line values (2, {number}, 2, {cents}, {fee}, {share}))
+    update line set stated_cents = stated_cents + {cents} where id = 2
+    """
+}
+
+test "the database refuses a statement that doesn't keep to its cut-off" {
+  with_server(() => {
+    ads = small_exchange()
+    _ = created(pay(ads, "wire 1", 500))
+    cutoff = Clock.now()
+    _ = created(pay(ads, "wire 2", 500))
+    for cents in [140, 160, 300] {
+      expect refusal_of(blog_statement(1, cents, cutoff)).contains("statement_keeps_to_its_cutoff")
+    }
+
+    expect refusal_of(blog_statement(1, 300, Clock.now() + 1h)).contains("cutoff_follows_the_last")
+    expect refusal_of(blog_statement(1, 150, cutoff)) == "it was saved"
+    expect refusal_of(blog_statement(2, 0, cutoff - 1us)).contains("cutoff_follows_the_last")
   })
 }
 

@@ -195,6 +195,15 @@ test "a statement that waited for its turn is dated when it closed" {
   })
 }
 
+test "a cut-off that passes while its statement waits for its turn is allowed" {
+  with_server(() => {
+    ads = set_up()
+    cutoff = Clock.now() + 2s
+    statement = while_busy(() => exchange.close_through(ads.news, "{cutoff}"), () => {})
+    expect time_at(statement, "through") == cutoff
+  })
+}
+
 // Returns every time that's in the books, in milliseconds.
 fn recorded_times() -> List<Int> {
   rows = test_db.rows("""
