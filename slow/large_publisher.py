@@ -1,5 +1,5 @@
 #!/usr/bin/env python3
-"""Closes a statement of more lines than a request could keep in memory. It takes ten minutes.
+"""Closes statements of more lines than a request could keep in memory. It takes twenty minutes.
 
 Run it with PROGRAM, PORT and an empty database's DATABASE_URL set.
 """
@@ -8,7 +8,7 @@ import sys
 import time
 
 sys.path.insert(0, os.path.join(os.path.dirname(__file__), "..", "test"))
-from exchange import running
+from exchange import note_time, running, timed
 
 INVOICES, LINES = 120, 10_000
 
@@ -28,3 +28,16 @@ with running(int(os.environ["PORT"])) as server:
     assert server.get(f"{path}/balance")["payable_cents"] == 0
     assert server.get(f"{path}/statements/1/lines")["items"][0]["share_cents"] == 810
     assert server.get(f"{path}/uncollected")["items"][0]["uncollected_cents"] == 90
+
+    # Each line then takes cash on both sides of a cut-off.
+    def pay_each(name, cents):
+        for i in range(INVOICES):
+            server.create("/payments", buyer_id=buyer, invoice_id=i + 1, reference=f"{name} {i}",
+                          received_on="2027-03-01", cents=cents * LINES)
+
+    pay_each("before", 60)
+    cutoff = note_time()
+    pay_each("after", 40)
+    statement = timed("statement with a cut-off", lambda: server.create(f"{path}/statements", through=cutoff))
+    assert statement["payout_cents"] == 54 * LINES * INVOICES
+    assert server.get(f"{path}/balance")["payable_cents"] == 36 * LINES * INVOICES

@@ -9,7 +9,7 @@ import os
 import sys
 
 sys.path.insert(0, os.path.join(os.path.dirname(__file__), "..", "test"))
-from exchange import running
+from exchange import note_time, running
 
 LINES, PARTS = 250, 8_000
 
@@ -24,16 +24,20 @@ with running(int(os.environ["PORT"])) as server:
         return server.create("/payments", buyer_id=buyer, invoice_id=invoice, reference=reference,
                              received_on="2027-03-01", cents=LINES)["id"]
 
-    def close():
-        return server.create(f"/publishers/{publisher}/statements")
+    def close(status=201, **body):
+        return server.expect(status, "POST", f"/publishers/{publisher}/statements", body)
 
     # Each payment puts one cent on each line.
     dispute = server.create(f"{path}/disputes", reference="D-1", reason="Late", campaigns=["spring"])
     for part in range(PARTS):
         pay(f"part {part}")
+    before_all = note_time()
     server.expect(200, "POST", f"/disputes/{dispute['id']}/resolve")
+    before_last = note_time()
     last = pay("last part")
-    assert close()["payout_cents"] == LINES * (PARTS + 1)
+    assert close(409, through=before_all)["code"] == "nothing_to_state"
+    assert close(through=before_last)["payout_cents"] == LINES * PARTS
+    assert close()["payout_cents"] == LINES
 
     server.create(f"{path}/credits", reference="CN-1", reason="Bots", campaign="spring", cents=2 * LINES)
     freed = server.get("/payments?has_unapplied=true")["items"]

@@ -1,5 +1,6 @@
 """Starts the built program and calls it, for the scripts beside this file."""
 import contextlib
+import datetime
 import json
 import os
 import subprocess
@@ -63,6 +64,11 @@ def running(port):
     finally:
         process.terminate()
         process.wait()
+
+
+def note_time():
+    """Returns a moment between the call before and the call after, by the clock that the database shares."""
+    return datetime.datetime.now(datetime.timezone.utc).isoformat()
 
 
 def timed(name, step):
