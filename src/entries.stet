@@ -193,7 +193,11 @@ pub fn at_cutoff(collected_cents: Cents, later: [Entry]) -> AtCutoff {
   claim result.total_cents == collected_cents - later.sum(entry => entry.split.collected_cents)
   claim result.kept_cents == collected_cents - cash_in(left_by(later))
   claim result.recalled_cents == later.sum(entry => entry.released_cents)
+  claim if later.all(entry => entry.split.collected_cents > 0) {
+    result.kept_cents == result.total_cents
+  }
 
+  proof new_cash_stays(later)
   AtCutoff {
     total_cents: collected_cents - later.sum(entry => entry.split.collected_cents),
     kept_cents: collected_cents - layers_of(later).sum(layer => layer.cents),
@@ -220,6 +224,11 @@ pub spec fn brought_by(layers: [Layer], payment_id: Int, newest: Int) -> Int {
 // The cash that some entries take from one payment, less what they give back to it.
 pub spec fn taken_from(entries: [Entry], payment_id: Int) -> Int {
   entries.sum(entry => if entry.payment_id == payment_id { entry.split.collected_cents } else { 0 })
+}
+
+// How many of a line's released cents aren't among its oldest `kept`.
+pub spec fn released_beyond(line: Line, kept: Int) -> Int {
+  max(min(line.released_cents, line.collected_cents) - kept, 0)
 }
 
 // Whether `entries` give back just the cash that `line` has beyond `kept`, with its fee and share.
@@ -252,6 +261,7 @@ pub fn take_back(edit line: Line, kept: Cents, history: [Entry], joins_runs: Boo
   require is_history_of(history, line)
   claim line == Line { ..old line, collected_cents: kept }
   claim gives_back(result, old line, kept, history)
+  claim result.sum(entry => entry.released_cents) == released_beyond(old line, kept)
 
   layers = layers_of(history)
   var entries = List<Entry>()
@@ -260,6 +270,13 @@ pub fn take_back(edit line: Line, kept: Cents, history: [Entry], joins_runs: Boo
     invariant line.collected_cents == max(start.collected_cents - cash_in(layers[..at]), kept)
     invariant line == Line { ..start, collected_cents: line.collected_cents }
     invariant distributed(entries) == line.collected_cents - start.collected_cents
+    invariant entries.sum(entry => entry.released_cents)
+      == released_beyond(start, line.collected_cents)
+    invariant every entry in entries {
+      entry.released_cents
+        == max(min(start.released_cents, entry.began_at()) - entry.line_total_cents, 0)
+    }
+
     invariant shares_for(entries, line.id)
       == share_of(line.collected_cents, line.fee_bps)
         - share_of(start.collected_cents, line.fee_bps)
@@ -296,6 +313,7 @@ pub fn credit(edit line: Line, cents: Cents, history: [Entry]) -> List<Entry> {
   }
 
   claim gives_back(result, old line, line.collected_cents, history)
+  claim result.sum(entry => entry.released_cents) == released_beyond(old line, line.collected_cents)
 
   kept = min(line.collected_cents, line.due_cents() - cents)
   entries = take_back(edit line, kept, history, joins_runs: false)
@@ -322,6 +340,10 @@ pub fn withdraw(edit line: Line, payment_id: Int, history: [Entry]) -> Entry {
   // Each cent that stays is unreleased just if it was before.
   claim line.collected_cents - line.released_cents
     == unreleased - brought_by(left_by(history), payment_id, unreleased)
+
+  // The entry says how much released cash left.
+  claim result.released_cents
+    == min(start.released_cents, start.collected_cents) - line.released_cents
 
   layers = layers_of(history)
   var below = Int(line.collected_cents), kept = 0, still_released = 0
@@ -374,4 +396,25 @@ pub proof fn new_cash_is_newest(history: [Entry], last: Entry) {
   claim every id: Int { taken_by(history + [last], id) == taken_by(history, id) }
 
   if not history.is_empty() { new_cash_is_newest(history[1..], last) }
+}
+
+proof fn new_cash_stays(history: [Entry]) {
+  claim if history.all(entry => entry.split.collected_cents > 0) {
+    cash_in(left_by(history)) == history.sum(entry => entry.split.collected_cents)
+      and every id: Int { taken_by(history, id) == 0 }
+  }
+
+  if not history.is_empty() { new_cash_stays(history[1..]) }
+}
+
+// What's left of the cash from after a cut-off is a line's newest, whatever came before. So the
+// cents that `at_cutoff` calls kept are its oldest, and none of them came later.
+pub proof fn later_cash_is_newest(earlier: [Entry], later: [Entry]) {
+  spec all_cash = left_by(earlier + later)
+  claim left_by(later).size <= all_cash.size and all_cash[..left_by(later).size] == left_by(later)
+
+  if not earlier.is_empty() {
+    prove (earlier + later)[1..] == earlier[1..] + later
+    later_cash_is_newest(earlier[1..], later)
+  }
 }
