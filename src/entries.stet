@@ -413,8 +413,5 @@ pub proof fn later_cash_is_newest(earlier: [Entry], later: [Entry]) {
   spec all_cash = left_by(earlier + later)
   claim left_by(later).size <= all_cash.size and all_cash[..left_by(later).size] == left_by(later)
 
-  if not earlier.is_empty() {
-    prove (earlier + later)[1..] == earlier[1..] + later
-    later_cash_is_newest(earlier[1..], later)
-  }
+  if not earlier.is_empty() { later_cash_is_newest(earlier[1..], later) }
 }
