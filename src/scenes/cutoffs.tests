@@ -288,6 +288,26 @@ test "of the cash that replaced a correction's, a cut-off releases just what cam
   })
 }
 
+test "a cut-off releases replacing cash on a line that it doesn't list, unless that's held" {
+  is_held = each(false, true)
+  with_server(() => {
+    ads = spring_and_summer()
+    wire = created(pay(ads, "wire 1", 50_000))
+    expect close(ads.blog).status() == 201
+    _ = created(reverse_payment(wire, "V-1"))
+    _ = created(pay(ads, "wire 2", 50_000))
+    _ = created(send_payment(ads.buyer, second_invoice(ads), "wire 3", 10_000))
+
+    // Nothing moves while both lines are held.
+    both = created(dispute(ads.invoice, "D-1", campaigns: ["spring", "summer"]))
+    if not is_held { expect resolve(both).status() == 200 }
+    expect close_through(ads.blog, note_time()).int_at("collected_cents") == 4000
+    _ = created(dispute(ads.invoice, "D-2", campaigns: ["summer"]))
+    if is_held { expect resolve(both).status() == 200 }
+    expect collected(ads.invoice) == if is_held { [50_000, 0] } else { [30_000, 20_000] }
+  })
+}
+
 // ## Races and older books
 
 test "cut-offs that arrive together, beside a payment and a reversal, pay each cent once" {
