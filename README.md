@@ -3,7 +3,7 @@
 An advertising exchange's HTTP service, on Postgres. It links each line of a buyer's invoice to the publisher behind it, traces payments and credits to those lines, takes the exchange's fee, and releases each publisher's share on numbered statements as its money is collected. A statement says how much to pay. Sending that money is left to you.
 
 ## Running it
-Build it with `stet build`. It needs Postgres 14 or later, and creates its own tables. Any number of copies can share a database. Stop any that's from before corrections before you make one. Such a build won't start again once a newer one has run.
+Build it with `stet build`. It needs Postgres 14 or later, and creates its own tables. Any number of copies can share a database. Stop any that's from before corrections before you make one. Such a build won't start again once a newer one has run. Stop any that's from before cut-offs before you give one, since it would ignore `through`.
 
     export ADMIN_TOKEN=$(openssl rand -hex 16)
     kit/bin/with-database tmp/main &
@@ -50,7 +50,7 @@ Callers send a bearer token. Amounts are whole cents, and `fee_bps` is in hundre
 | `POST /invoices/:id/credits` | `reference`, `reason`, and either `lines` of `line_id` and `cents`, or a `campaign` and `cents` |
 | `GET /credits?invoice_id=`, `/credits/:id/lines` | |
 | `GET /entries?payment_id=&credit_id=&dispute_id=&correction_id=&line_id=` | Whose cash went to or from which line, with its fee and share. Both sides of a move have the `dispute_id` of the dispute whose opening or resolving made it, and no other entry has one. Each entry that a correction causes, including offers and moves, has its `correction_id` instead |
-| `POST /publishers/:id/statements` | Closes the next statement |
+| `POST /publishers/:id/statements` | `through?`, a moment with its zone, such as `2027-01-31T23:59:59Z`. Closes the next statement, which shows its `through` if it has one. Entries posted after that wait for a later statement, but it doesn't pay for cash that has left a line since. A cut-off that's still to come gets 422 `cutoff_in_future`, and one before the last statement's, or before that closed if it had none, gets 409 `cutoff_too_early`. The body may be left out |
 | `GET /reports/unpaid-invoices` | Ranked by the publishers' money that each holds up |
 | `GET /reports/cash` | All cash received, as shares, fees and unapplied cash. Refunded and reversed cash is shown apart, and doesn't count as received |
 | `GET /reports/owed-back` | The publishers whose `payable_cents` is negative, with the largest debt first |
@@ -64,7 +64,7 @@ Callers send a bearer token. Amounts are whole cents, and `fee_bps` is in hundre
 
 `GET /healthz` needs no token. NOTES.md has the finer rules, and the open questions.
 
-An invoice may have 10,000 lines in 20 MiB of JSON, and an invoice, a payment or a credit may be for 10¹² cents. Changes of money take turns, and other requests don't wait for them. One on the largest invoice takes a few seconds, and 0.4 to 1 s more for each earlier payment whose cash it moves. Reversing the first of 100 payments on it takes about 10 s, and a reversal takes about 3 s for each such invoice that it reaches. A statement takes about 1.5 s for each 10,000 lines. A change that isn't done in ten minutes, counting its wait, is rolled back. That allows a statement of about four million lines, or a dispute, a credit or a correction that moves 600 to 1,500 payments on the largest invoice.
+An invoice may have 10,000 lines in 20 MiB of JSON, and an invoice, a payment or a credit may be for 10¹² cents. Changes of money take turns, and other requests don't wait for them. One on the largest invoice takes a few seconds, and 0.4 to 1 s more for each earlier payment whose cash it moves. Reversing the first of 100 payments on it takes about 10 s, and a reversal takes about 3 s for each such invoice that it reaches. A statement takes about 1.5 s for each 10,000 lines, or 2.5 s with a cut-off, which also takes about 3 s for each million entries on those lines. A change that isn't done in ten minutes, counting its wait, is rolled back. That allows a statement of about four million lines, or two million with a cut-off, or a dispute, a credit or a correction that moves 600 to 1,500 payments on the largest invoice.
 
 ## How sure it is
 **Proved,** of the functions that work out the amounts, for every call that returns:
@@ -76,16 +76,18 @@ An invoice may have 10,000 lines in 20 MiB of JSON, and an invoice, a payment or
 - A withdrawal or a reversal takes from a line just the cash that its payment has there, in one entry that leaves the fee and share of the new total. The line then has none of that payment's cash, and all the rest in the same order. Each cent that stays is released just if it was before (src/entries.stet).
 - A credit can be spread over a campaign just when that much is left to credit on it. Its parts add up to the credit, and go only to that campaign's lines. Each of those lines gets less than a cent more or less than its exact proportion, and no more than is left on it. A credit by lines is refused just when it names a line twice, one that isn't on the invoice, or one for more than is left (src/credits.stet).
 - A statement releases, line by line and at each one's rate, all the new cash of the undisputed lines that it's given, and none of a held one's. It takes off whatever a line has lost to credits, corrections and moves and not had replaced, and never releases more of a line than that has collected. Its totals are the sums of its lines. It pays their share, less what the publisher owes back, and carries any shortfall forward (src/payouts.stet).
+- Given a line's entries after a cut-off, a statement counts no more of the line than it had then, and all of that if none of them took cash. It only raises the line's total on statements as far as the cash from before the cut-off that's still there. It counts cash that has left since only as far as those entries took released cash, and it leaves out no more than these limits call for (src/payouts.stet, src/entries.stet).
 
-The proofs stop at those functions. Loading the right lines for them in the right order and each only once, saving their answers, noticing that there's held cash to move, and offering freed or waiting cash to other lines, payment by payment, are only tested. So are finding the lines that have a corrected payment's cash, and marking cash as released when a statement closes.
+The proofs stop at those functions. Loading the right lines for them in the right order and each only once, saving their answers, noticing that there's held cash to move, and offering freed or waiting cash to other lines, payment by payment, are only tested. So are finding the lines that have a corrected payment's cash, finding the entries that are after a cut-off, and marking cash as released when a statement closes.
 
 **Checked at run time:**
 - Before a credit, a correction or a move takes cash from a line, the line's entries have to lead without a break from nothing to its total, and give no payment back more than it had there. The proofs about whose cash that is rely on that.
-- Before each commit, Postgres checks that each payment equals its shares, fees and unapplied, refunded and reversed cash, that cash stays with its buyer, and that no line collects more than is due. It checks that just the disputed lines are held, and that they take and release no new cash. It checks that cash only leaves a line for a credit, a dispute or a correction. It checks that a payment's refunded and reversed cash equal its corrections, which never change, and that a reversed payment has no other cash. It checks that a new credit equals its lines. It checks that a statement has only its own publisher's collected cash, leaves out no credit and no undisputed cash, follows the last in number and balance, and never changes or gains a line. It lets no payment, line, entry or correction be deleted (src/database.stet).
+- Before each commit, Postgres checks that each payment equals its shares, fees and unapplied, refunded and reversed cash, that cash stays with its buyer, and that no line collects more than is due. It checks that just the disputed lines are held, and that they take and release no new cash. It checks that cash only leaves a line for a credit, a dispute or a correction. It checks that a payment's refunded and reversed cash equal its corrections, which never change, and that a reversed payment has no other cash. It checks that a new credit equals its lines. It checks that a statement has only its own publisher's collected cash, follows the last in number and balance, and never changes or gains a line. One with no cut-off must leave out no credit and no undisputed cash. With a cut-off, it checks that the moment is allowed, that the statement has no later cash, and that it leaves out no earlier credit. It must also have all of an undisputed line's earlier cash, less whatever has left that line since. It lets no payment, line, entry or correction be deleted (src/database.stet).
 
 **Only tested:**
-- The server as a whole. src/scenes/model.tests takes generated payments, applications, disputes, credits, corrections, fees and statements through it and through a model that moves one cent at a time. It compares refusals, entries, statements, balances, uncollected lines and all three reports. Its lines reach 250 billion cents, but its payments and credits are under 100.
-- That undisputed lines end alike whether a payment or a dispute is recorded first. src/scenes/moves.tests tries both orders after generated histories, with and without corrections. It also checks that a correction changes no statement, bill or credit, and that no statement pays from cash that has gone.
+- The server as a whole. src/scenes/model.tests takes generated payments, applications, disputes, credits, corrections, fees and statements, with and without cut-offs, through it and through a model that moves one cent at a time. It compares refusals, entries, statements, balances, uncollected lines and all three reports. Its lines reach 250 billion cents, but its payments and credits are under 100.
+- That undisputed lines end alike whether a payment or a dispute is recorded first. src/scenes/moves.tests tries both orders after generated histories, with and without corrections and cut-offs. It also checks that a correction changes no statement, bill or credit, and that no statement pays from cash that has gone.
+- That a cut-off loses no cent, and that closing a statement moves none. src/scenes/moves.tests checks both over generated histories.
 - Which lines get the odd cents of a campaign's credit.
 - Who may see and do what. src/scenes/privacy.tests checks that a publisher's replies are the same, byte for byte, when others on its invoice have different amounts, disputes, credits, fees or statements, as long as its own lines collect the same. It doesn't compare timing. NOTES.md says what a publisher can still work out.
 - Races, retries and crashes, and what happens while a change waits for its turn (src/scenes/turns.tests). The scripts in test/ and slow/ run the built program at its limits.

@@ -1,5 +1,5 @@
 #!/usr/bin/env python3
-"""Closes statements of more lines than a request could keep in memory. It takes twenty minutes.
+"""Closes statements of more lines than a request could keep in memory. It takes about twenty minutes.
 
 Run it with PROGRAM, PORT and an empty database's DATABASE_URL set.
 """
