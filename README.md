@@ -68,17 +68,23 @@ An invoice may have 10,000 lines in 20 MiB of JSON, and an invoice, a payment or
 
 ## How sure it is
 **Proved,** of the functions that work out the amounts, for every call that returns:
-- A payment gives an invoice's undisputed lines all that they can take, and not a cent more than was paid. It gives nothing to a held line, and takes from none. A line only gets a cent if that would have left no other undisputed line less paid, and a tie goes to the earlier (src/pro_rata.stet).
+- A payment gives an invoice's undisputed lines all that they can take, and not a cent more than was paid. It gives nothing to a held line, and takes from none. Each cent goes to the undisputed line that it leaves least paid, as a fraction of what's due, and in a tie to the earlier line (src/pro_rata.stet).
 - Each of a payment's entries names a line that took cash, with that line's amount and the fee at its rate. Each line's entries add up to just its own new share and fee, and none of those is negative (src/entries.stet).
 - Two part payments in a row, from any starting point, leave every line just as one payment of their sum does. Their entries give each line the same share and fee too (src/pro_rata.stet, src/entries.stet).
-- Held lines give up all the unreleased cash that the undisputed ones can take, and no more. Each keeps its released cash, and no other line gives any. A held line only keeps an unreleased cent if each line that gave was more paid when it did, or as paid and later. Paying that cash to the lines leaves their total as it was, and none waiting on a held line while an undisputed one is unpaid (src/pro_rata.stet).
+- Held lines give up all the unreleased cash that the undisputed ones can take, and no more. Each keeps its released cash, and no other line gives any. The most paid held line gives first, and in a tie the later one. Paying that cash to the undisputed lines leaves the invoice's total as it was, and no unreleased cash on a held line while an undisputed one is unpaid (src/pro_rata.stet).
 - A credit takes back just what a line has collected beyond what's still due, and a move just what the line gives up, with its fee and share. Those are the line's newest cents, and each payment gets back as many of them as it brought (src/entries.stet).
 - A withdrawal or a reversal takes from a line just the cash that its payment has there, in one entry that leaves the fee and share of the new total. The line then has none of that payment's cash, and all the rest in the same order. Each cent that stays is released just if it was before (src/entries.stet).
 - A credit can be spread over a campaign just when that much is left to credit on it. Its parts add up to the credit, and go only to that campaign's lines. Each of those lines gets less than a cent more or less than its exact proportion, and no more than is left on it. A credit by lines is refused just when it names a line twice, one that isn't on the invoice, or one for more than is left (src/credits.stet).
-- A statement releases, line by line and at each one's rate, all the new cash of the undisputed lines that it's given, and none of a held one's. It takes off whatever a line has lost to credits, corrections and moves and not had replaced, and never releases more of a line than that has collected. Its totals are the sums of its lines. It pays their share, less what the publisher owes back, and carries any shortfall forward (src/payouts.stet).
-- Given a line's entries after a cut-off, a statement counts no more of the line than it had then, and all of that if none of them took cash. It only raises the line's total on statements as far as the cash from before the cut-off that's still there. It counts cash that has left since only as far as those entries took released cash, and it leaves out no more than these limits call for (src/payouts.stet, src/entries.stet).
+- A statement with no cut-off releases all the new cash of the undisputed lines, each at its own rate, and none of a held line's. It takes off whatever a line has lost to credits, corrections and moves, unless other cash has replaced it, even held cash. It never releases more of a line than that has collected (src/payouts.stet).
+- A statement with a cut-off does the same, but counts each line as it was at that moment, and never as more. If no cash has left the line since, it counts all that the line had then. If some has, it pays no more for the line than what's still there from before the cut-off. Cash that has left since is left out, unless it had already been released, and then taking it back waits for a later statement. It leaves out no more than these rules call for (src/payouts.stet, src/entries.stet).
+- A statement's totals are the sums of its lines. It pays their share, less any shortfall that the last one carried forward, and carries forward any that's left (src/payouts.stet). So one with a cut-off can pay a publisher who owes money back for something later.
 
-The proofs stop at those functions. Loading the right lines for them in the right order and each only once, saving their answers, noticing that there's held cash to move, and offering freed or waiting cash to other lines, payment by payment, are only tested. So are finding the lines that have a corrected payment's cash, finding the entries that are after a cut-off, and marking cash as released when a statement closes.
+The proofs stop at those functions. These jobs around them are only tested:
+- Loading the right lines, in the right order and each only once, passing one function's answer to the next, and saving the results.
+- Noticing that there's held cash to move, and offering freed or waiting cash to other lines, payment by payment.
+- Finding the lines that have a corrected payment's cash, and the entries that are after a cut-off.
+- Keeping track of which cash has been released. Entries from a build before cut-offs don't record that, so all the cash that they took from a line counts as released.
+- Refunds, balances and reports.
 
 **Checked at run time:**
 - Before a credit, a correction or a move takes cash from a line, the line's entries have to lead without a break from nothing to its total, and give no payment back more than it had there. The proofs about whose cash that is rely on that.
